@@ -1,0 +1,19 @@
+# Notes
+
+## Open questions
+- **What are the real rates?** The spec gives neither the old module nor its prices, so the five
+  surfaces and their rates in legacy/mainext.c are placeholders. Put in the team's own before
+  quoting a cost.
+- **Least road, or least money?** The spec asks for both "as little road as possible" and "a cheaper
+  shared connection". The plan goes by cost, so it may dig more metres of earth to spare concrete.
+- **Where can the existing main be tapped?** We assume at either end of any of its segments, at no
+  charge, even where a forbidden street meets it. A trench may also cross a forbidden street at a
+  junction, since it doesn't run along it.
+
+## Rules that must always hold
+1. Every applicant who can be reached has exactly one path to the existing main.
+2. Every other applicant is listed, and nobody who could be reached is on that list.
+3. No trench runs along a forbidden street.
+4. No trench ends without serving someone.
+5. A segment is charged exactly once, however many houses share it, at the old module's price.
+6. The new plan never costs more than the old module's.
