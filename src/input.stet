@@ -1,0 +1,132 @@
+// Reads a Survey from two CSV files, and has the old module price its segments.
+import csv
+import unicode
+import ./old_module { Length, OldModule, Price }
+import ./survey { Applicant, Junction, Segment, Status, Survey }
+
+pub type File = streets | applicants
+pub data BadInput { file: File, message: Text }
+
+type Name = Text where not it.is_empty(), "can't be blank"
+
+data StreetRow {
+  segment: Name,
+  from: Name,
+  to: Name,
+  length_m: Length,
+  surface: Name,
+  status: Status,
+}
+
+data ApplicantRow { applicant: Name, junction: Name }
+
+StreetRow is csv.Csv
+ApplicantRow is csv.Csv
+
+pub fn read_survey(streets_csv: Str, applicants_csv: Str) -> Survey {
+  var junctions = Junctions {}
+  segments = read_segments(streets_csv, edit junctions) catch e {
+    fail BadInput { file: :streets, message: "{e}" }
+  }
+
+  if not segments.any(segment => segment.status is :main) {
+    fail BadInput { file: :streets, message: "no segment has the status main" }
+  }
+
+  applicants = read_applicants(applicants_csv, edit junctions) catch e {
+    fail BadInput { file: :applicants, message: "{e}" }
+  }
+
+  Survey.new(junctions.numbers.keys(), segments, applicants)
+}
+
+// Numbers the junctions in the order that they're first named.
+type Junctions { numbers: Map<Text, Junction> = Map() }
+
+fn Junctions.number(edit self, name: Str) -> Junction {
+  next = @numbers.size
+  @numbers.get_or_insert(name, next)
+}
+
+data BadRow { line: Size, problem: Text }
+
+BadRow is Shown {
+  fn text(self) -> Text { "{@problem}, on line {@line}" }
+}
+
+const trimmed = csv.RecordOptions { trim_cells: true }
+
+// The header is checked here, or a file with no rows could be anything.
+fn open_rows<Row: csv.Csv>(text: Str) -> csv.Reader {
+  var rows = csv.named_reader(text, ',')
+  rows.rename_columns(name => unicode.trim(name).lower_ascii())
+  for column in csv.column_names<Row>() {
+    if not rows.names.has(column) {
+      fail BadRow { line: 1, problem: "no column is named {column}" }
+    }
+  }
+
+  rows
+}
+
+fn read_segments(text: Str, edit junctions: Junctions) -> List<Segment> {
+  var rows = open_rows<StreetRow>(text), segments = List<Segment>(), names = Set<Text>()
+  var total_paise = 0
+  while rows.next() {
+    row = rows.decode<StreetRow>(trimmed)
+    line = rows.line
+    if not names.add(row.segment) {
+      fail BadRow { line, problem: "segment {row.segment} is listed twice" }
+    }
+
+    surface = row.surface.lower_ascii()
+    price = price_of(surface, row.length_m, line)
+
+    // No route or plan costs more than all the segments, so this keeps every cost in range.
+    if price.units >= Int.max_value() - total_paise { fail too_costly(line) }
+    total_paise += price.units
+
+    segments.push(Segment {
+      name: row.segment,
+      from: junctions.number(row.from),
+      to: junctions.number(row.to),
+      length: row.length_m,
+      surface,
+      price,
+      status: row.status,
+    })
+  }
+
+  segments
+}
+
+fn price_of(surface: Str, length: Length, line: Size) -> Price {
+  OldModule.price(surface, length) catch e {
+    match e {
+      :too_large => fail too_costly(line)
+      :unknown_surface => {
+        known = OldModule.rates().map(rate => rate.surface).join(", ")
+        fail BadRow { line, problem: "{surface} has no rate (the surfaces are {known})" }
+      }
+    }
+  }
+}
+
+fn too_costly(line: Size) -> BadRow {
+  BadRow { line, problem: "the segments are too long for their prices to be added up" }
+}
+
+// An applicant may name a junction that no street has. It's then one that can't be reached.
+fn read_applicants(text: Str, edit junctions: Junctions) -> List<Applicant> {
+  var rows = open_rows<ApplicantRow>(text), applicants = List<Applicant>(), names = Set<Text>()
+  while rows.next() {
+    row = rows.decode<ApplicantRow>(trimmed)
+    if not names.add(row.applicant) {
+      fail BadRow { line: rows.line, problem: "applicant {row.applicant} is listed twice" }
+    }
+
+    applicants.push(Applicant { name: row.applicant, junction: junctions.number(row.junction) })
+  }
+
+  applicants
+}
