@@ -1,4 +1,5 @@
 // What the team knows of a neighborhood: its streets, its existing main and who has applied.
+import graph
 import ./old_module { Length, Price }
 
 pub type Junction = Size   // A position in a Survey's `junctions`.
@@ -58,4 +59,26 @@ pub fn Survey.new(
   }
 
   Survey { junctions, segments, applicants, on_main }
+}
+
+// Lists, for each junction, the chosen segments that meet there.
+pub fn Survey.exits(self, is_chosen: fn(SegmentId) -> Bool) -> List<List<SegmentId>> {
+  var exits = List.filled(@junctions.size, List<SegmentId>())
+  for id, segment in @segments {
+    if not is_chosen(id) { continue }
+    exits[segment.from].push(id)
+    exits[segment.to].push(id)
+  }
+
+  exits
+}
+
+// Says, for each junction, whether usable segments lead there from the main.
+pub fn Survey.reachable_by(self, can_use: fn(Status) -> Bool) -> List<Bool> {
+  exits = @exits(id => can_use(@segments[id].status))
+  streets = graph.Graph.filled_by(@junctions.size, (edit streets, junction) => {
+    for id in exits[junction] { streets.add(@segments[id].other_end(junction)) }
+  })
+
+  streets.descendants(@on_main)
 }

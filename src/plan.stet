@@ -1,0 +1,107 @@
+// A trench plan that keeps the rules. Whoever proposes the segments to dig, whether the old module
+// or the rerouting, they only become a Plan by passing the checks here.
+import ./old_module { Rupees }
+import ./survey { Applicant, Junction, SegmentId, Survey }
+
+// A segment that's dug, with the direction in which the gas flows.
+pub data Trench { segment: SegmentId, from: Junction, to: Junction }
+
+pub type Plan {
+  pub readonly survey: read Survey,
+  pub readonly trenches: List<Trench>,  // Each comes after the one that feeds it.
+  pub readonly unconnected: List<Applicant>,
+  pub readonly cost: Rupees,
+}
+
+pub table Flaw       | message: Str {
+  closed_street      | "a trench isn't on an open street"
+  not_a_tree         | "the trenches form a loop, or don't all lead to the main"
+  dead_end           | "a trench serves nobody"
+  applicant_left_out | "an applicant who can be reached has no gas"
+}
+
+pub fn Plan.of(survey: Survey, dug: [SegmentId]) -> Plan {
+  if not dug.all(id => id < survey.segments.size) { fail Flaw.closed_street }
+  trenches = outward_from_main(survey, dug)
+  if trenches.size != dug.size { fail Flaw.not_a_tree }
+  Plan.checked(survey, trenches, survey.reachable_by(status => status is :open))
+}
+
+// Follows each branch to its ends before it starts the next, as a reader of the plan would. A
+// segment that closes a loop, or that the main doesn't lead to, is left out.
+fn outward_from_main(survey: Survey, dug: [SegmentId]) -> List<Trench> {
+  is_dug = Set.of(dug)
+  exits = survey.exits(id => is_dug.has(id))
+  var trenches = List<Trench>(), is_fed = survey.on_main, waiting = List<Trench>()
+  for tap, is_tap in survey.on_main {
+    if not is_tap { continue }
+    var from = tap
+    loop {
+      for segment in reverse exits[from] {
+        to = survey.segments[segment].other_end(from)
+        if is_fed[to] { continue }
+        is_fed[to] = true
+        waiting.push(Trench { segment, from, to })
+      }
+
+      trench = waiting.pop() else break
+      trenches.push(trench)
+      from = trench.to
+    }
+  }
+
+  trenches
+}
+
+fn Plan.checked(survey: Survey, take trenches: List<Trench>, is_reachable: [Bool]) -> Plan {
+  if not trenches.all(trench => is_on_open_street(survey, trench)) { fail Flaw.closed_street }
+  is_fed = fed_junctions(survey, trenches) else fail Flaw.not_a_tree
+  if not has_no_dead_end(survey, trenches) { fail Flaw.dead_end }
+
+  unconnected = survey.applicants.filter(applicant => not is_fed[applicant.junction])
+  if not holds_all_routes(survey, is_reachable)
+      or unconnected.any(applicant => is_reachable[applicant.junction]) {
+    fail Flaw.applicant_left_out
+  }
+
+  cost = trenches.sum(trench => survey.segments[trench.segment].price)
+  Plan { survey, trenches, unconnected, cost }
+}
+
+fn is_on_open_street(survey: Survey, trench: Trench) -> Bool {
+  segment = survey.segments.get(trench.segment) else return false
+  segment.status is :open
+    and segment.touches(trench.from)
+    and segment.other_end(trench.from) == trench.to
+}
+
+// Returns none unless each trench takes gas from a junction that has it to one that doesn't.
+fn fed_junctions(survey: Survey, trenches: [Trench]) -> List<Bool>? {
+  var is_fed = survey.on_main
+  for trench in trenches {
+    if not is_fed[trench.from] or is_fed[trench.to] { return none }
+    is_fed[trench.to] = true
+  }
+
+  is_fed
+}
+
+fn has_no_dead_end(survey: Survey, trenches: [Trench]) -> Bool {
+  var needs_gas = List.filled(survey.junctions.size, false)
+  for applicant in survey.applicants { needs_gas[applicant.junction] = true }
+  for trench in reverse trenches {
+    if not needs_gas[trench.to] { return false }
+    needs_gas[trench.from] = true
+  }
+
+  true
+}
+
+// Whether a region has all of the main, and no open street leads out of it.
+fn holds_all_routes(survey: Survey, region: [Bool]) -> Bool {
+  region.size == survey.junctions.size and survey.segments.all(segment => match segment.status {
+    :main => region[segment.from] and region[segment.to]
+    :open => region[segment.from] == region[segment.to]
+    :forbidden => true
+  })
+}
