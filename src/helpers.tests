@@ -1,3 +1,4 @@
+import random
 import ./input
 import ./survey { SegmentId, Survey }
 
@@ -23,4 +24,28 @@ pub fn ids(survey: Survey, names: Str) -> List<SegmentId> {
   names.words().map(name => {
     survey.segments.find_where(segment => segment.name == name) else panic("no such segment")
   })
+}
+
+const surfaces = ["earth", "gravel", "paver", "bitumen", "concrete"]
+
+// Joins junctions at random, so it has parallel streets, streets that loop, islands, several mains
+// and shared addresses. The lengths are whole metres up to `longest`, so a small one gives ties.
+pub fn random_town(
+  seed: u64,
+  junctions: Size,
+  segments: Size,
+  houses: Size,
+  longest: Size,
+) -> Survey {
+  var rng = random.new(seed), streets_csv = "segment,from,to,length_m,surface,status\n"
+  for id in 0..segments {
+    kind = rng.below(16)
+    status = if id == 0 or kind == 0 { "main" } else if kind < 3 { "forbidden" } else { "open" }
+    ends = "J{rng.below(junctions)},J{rng.below(junctions)}"
+    streets_csv.add("S{id},{ends},{1 + rng.below(longest)},{surfaces[rng.below(5)]},{status}\n")
+  }
+
+  var applicants_csv = "applicant,junction\n"
+  for id in 0..houses { applicants_csv.add("H{id},J{rng.below(junctions)}\n") }
+  input.read_survey(streets_csv, applicants_csv)
 }

@@ -18,6 +18,7 @@ pub table Flaw       | message: Str {
   not_a_tree         | "the trenches form a loop, or don't all lead to the main"
   dead_end           | "a trench serves nobody"
   applicant_left_out | "an applicant who can be reached has no gas"
+  wrong_cost         | "a cost isn't the sum of its trenches' prices"
 }
 
 pub fn Plan.of(survey: Survey, dug: [SegmentId]) -> Plan {

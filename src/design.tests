@@ -1,0 +1,41 @@
+import ./helpers { random_town, sketch }
+import ./old_module { Extensions }
+
+// Connects each house in turn by its cheapest route, which is found by trying every street again
+// and again. Returns the total in paise.
+fn model_house_by_house(survey: Survey) -> Int {
+  var has_gas = survey.on_main, total = 0
+  for applicant in survey.applicants {
+    var routes: List<(Int, List<Int>)?> = has_gas.map(has => if has { (0, []) } else { none })
+    for _ in survey.junctions {
+      for segment in survey.segments {
+        if segment.status is not :open { continue }
+        for (from, to) in [(segment.from, segment.to), (segment.to, segment.from)] {
+          (cost, route) = routes[from] else continue
+          if routes[to] is some((best, _)) and best <= cost + segment.price.units { continue }
+          routes[to] = (cost + segment.price.units, route + [to])
+        }
+      }
+    }
+
+    (cost, route) = routes[applicant.junction] else continue
+    total += cost
+    for junction in route { has_gas[junction] = true }
+  }
+
+  total
+}
+
+// The streets are long, so that no two routes tie.
+test "the old module agrees with a plain model" (seed: u64) {
+  survey = random_town(seed, junctions: 12, segments: 20, houses: 6, longest: 1_000_000_000)
+  expect house_by_house(survey).cost.units == model_house_by_house(survey)
+}
+
+test "a wrong answer from the old module is refused" {
+  survey = sketch("M=N, N-A 10, N#B", "AA")
+  OldModule.extend.answer_next(Extensions { dug: [1], cost: 9000 })
+  expect house_by_house(survey) fails :wrong_cost
+  OldModule.extend.answer_next(Extensions { dug: [], cost: 0 })
+  expect house_by_house(survey) fails :applicant_left_out
+}
