@@ -28,7 +28,8 @@ fn model_house_by_house(survey: Survey) -> Int {
 
 // The streets are long, so that no two routes tie.
 test "the old module agrees with a plain model" (seed: u64) {
-  survey = random_town(seed, junctions: 12, segments: 20, houses: 6, longest: 1_000_000_000)
+  survey =
+    random_town(seed, junction_count: 12, segment_count: 20, house_count: 6, longest: 1_000_000_000)
   expect house_by_house(survey).cost.units == model_house_by_house(survey)
 }
 

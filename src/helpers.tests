@@ -1,6 +1,6 @@
 import random
 import ./input
-import ./survey { SegmentId, Survey }
+import ./survey { Junction, SegmentId, Survey }
 
 // Builds a Survey from a sketch, such as "M=N, N-A 10, A#B 5", where = is the main, - is an open
 // street and # is a forbidden one. The number is its metres of earth. A junction's name is one
@@ -32,20 +32,31 @@ const surfaces = ["earth", "gravel", "paver", "bitumen", "concrete"]
 // and shared addresses. The lengths are whole metres up to `longest`, so a small one gives ties.
 pub fn random_town(
   seed: u64,
-  junctions: Size,
-  segments: Size,
-  houses: Size,
+  junction_count: Size,
+  segment_count: Size,
+  house_count: Size,
   longest: Size,
 ) -> Survey {
   var rng = random.new(seed), streets_csv = "segment,from,to,length_m,surface,status\n"
-  for id in 0..segments {
+  for id in 0..segment_count {
     kind = rng.below(16)
     status = if id == 0 or kind == 0 { "main" } else if kind < 3 { "forbidden" } else { "open" }
-    ends = "J{rng.below(junctions)},J{rng.below(junctions)}"
+    ends = "J{rng.below(junction_count)},J{rng.below(junction_count)}"
     streets_csv.add("S{id},{ends},{1 + rng.below(longest)},{surfaces[rng.below(5)]},{status}\n")
   }
 
   var applicants_csv = "applicant,junction\n"
-  for id in 0..houses { applicants_csv.add("H{id},J{rng.below(junctions)}\n") }
+  for id in 0..house_count { applicants_csv.add("H{id},J{rng.below(junction_count)}\n") }
   input.read_survey(streets_csv, applicants_csv)
+}
+
+// The reverse of `ids`, in alphabetical order.
+pub fn names(survey: Survey, segments: [SegmentId]) -> Text {
+  segments.map(id => survey.segments[id].name).sorted().join(" ")
+}
+
+pub fn junctions(survey: Survey, letters: Str) -> List<Junction> {
+  letters.bytes.map(letter => {
+    survey.junctions.find("{Char(letter)}") else panic("no such junction")
+  })
 }
