@@ -1,6 +1,6 @@
 import random
 import ./input
-import ./survey { Junction, SegmentId, Survey }
+import ./survey { Junction, Segment, SegmentId, Survey }
 
 // Builds a Survey from a sketch, such as "M=N, N-A 10, A#B 5", where = is the main, - is an open
 // street and # is a forbidden one. The number is its metres of earth. A junction's name is one
@@ -59,4 +59,33 @@ pub fn junctions(survey: Survey, letters: Str) -> List<Junction> {
   letters.bytes.map(letter => {
     survey.junctions.find("{Char(letter)}") else panic("no such junction")
   })
+}
+
+// Tries every set of open segments, and returns the least that one costs, in paise, if it gets gas
+// to as many houses as all of them together would.
+pub fn least_possible_cost(survey: Survey) -> Int {
+  open = survey.segments.filter(segment => segment.status is :open)
+  reachable = houses_with_gas(survey, open)
+  var least = Int.max_value()
+  for bits in 0..1 << open.size {
+    var chosen = List<Segment>()
+    for index, segment in open {
+      if ((bits >> index) & 1) == 1 { chosen.push(segment) }
+    }
+
+    cost = chosen.sum(segment => segment.price.units)
+    if cost < least and houses_with_gas(survey, chosen) == reachable { least = cost }
+  }
+
+  least
+}
+
+fn houses_with_gas(survey: Survey, dug: [Segment]) -> Int {
+  var has_gas = survey.on_main
+  while dug.first_where(segment => has_gas[segment.from] != has_gas[segment.to]) is some(segment) {
+    has_gas[segment.from] = true
+    has_gas[segment.to] = true
+  }
+
+  survey.applicants.count(applicant => has_gas[applicant.junction])
 }

@@ -1,0 +1,156 @@
+// Finds the cheapest way to get gas back to a few branches that have been cut off, which may share
+// their new trenches or feed one another.
+//
+// This is Dreyfus and Wagner's search for a Steiner tree, with each branch shrunk to one point. For
+// each subset of the branches, it finds what it costs to bring them together at each place. The
+// work doubles with each branch.
+import ./layout { Exit, Layout }
+import ./plan { Trench }
+import ./survey { Junction }
+
+// A junction, a whole branch (which goes by its head's number), or `supply`.
+type Place = Int
+
+// The main and all the trenches that still lead to it.
+const supply = -1
+
+// A bit for each of the branches.
+type Subset = Size
+
+// The cheapest way found so far to bring a subset of the branches together at a place.
+data Route { paise: Int, last_step: Step }
+
+type Step =
+  | start               // The place is the subset's only branch.
+  | dig(Trench)         // The subset comes together at this trench's far end.
+  | join(part: Subset)  // This part of the subset and the rest come here separately.
+
+type Search {
+  layout: read Layout,
+  budget: Int,
+  head_of: Map<Junction, Junction>,                 // For each junction of a branch.
+  ways_out: Map<Junction, List<(Junction, Exit)>>,  // For each branch, by its head.
+  routes: List<Map<Place, Route>>,                  // For each subset.
+}
+
+// Returns the trenches to graft on, or none if they can't cost less than the budget, in paise.
+pub fn cheapest(layout: Layout, heads: [Junction], budget: Int) -> List<Trench>? {
+  var search = Search.new(layout, heads, budget)
+  everything = (1 << heads.size) - 1
+  for subset in 1..=everything {
+    search.routes.push(search.spread(search.meeting_places(subset, heads)))
+  }
+
+  if not search.routes[everything].has(supply) { return none }
+  var trenches = List<Trench>()
+  search.trace_back(everything, supply, edit trenches)
+  trenches
+}
+
+fn Search.new(layout: Layout, heads: [Junction], budget: Int) -> Search {
+  from layout
+
+  var search = Search { layout, budget, head_of: Map(), ways_out: Map(), routes: [Map()] }
+  for head in heads {
+    branch = layout.branch(head)
+    for junction in branch { search.head_of[junction] = head }
+
+    var ways_out = List<(Junction, Exit)>()
+    for junction in branch {
+      for exit in layout.exits[junction] {
+        if exit.paise < budget and search.head_of.get(exit.to) != head {
+          ways_out.push((junction, exit))
+        }
+      }
+    }
+
+    search.ways_out[head] = ways_out
+  }
+
+  search
+}
+
+fn Search.place_of(self, junction: Junction) -> Place {
+  if not @layout.has_supply(junction) { return junction }
+  @head_of.get(junction) else supply
+}
+
+// Keeps a route if it's the best yet to its place. One that's no cheaper than a route to the supply
+// is of no use, since the subset could go there instead.
+fn Search.offer(
+  self,
+  edit routes: Map<Place, Route>,
+  place: Place,
+  before: Int,
+  more: Int,
+  step: Step,
+) -> Bool {
+  best = routes.get(place)?.paise else @budget
+  limit = min(best, routes.get(supply)?.paise else @budget)
+  if more >= limit - before { return false }  // This subtracts, since the sum could overflow.
+  routes[place] = Route { paise: before + more, last_step: step }
+  true
+}
+
+// Finds where a subset comes together with no more digging, given the routes for the smaller ones.
+fn Search.meeting_places(self, subset: Subset, heads: [Junction]) -> Map<Place, Route> {
+  var routes = Map<Place, Route>()
+  for index, head in heads {
+    if subset == 1 << index { routes[head] = Route { paise: 0, last_step: :start } }
+  }
+
+  for part in 1..subset {
+    rest = subset - part
+    if (part & rest) != 0 or part > rest { continue }
+    for place, first in @routes[part] {
+      second = @routes[rest].get(place) else continue
+      _ = @offer(edit routes, place, first.paise, second.paise, :join(part))
+    }
+  }
+
+  routes
+}
+
+// Extends the routes along the streets, cheapest first, as in Dijkstra's search.
+fn Search.spread(self, take routes: Map<Place, Route>) -> Map<Place, Route> {
+  var queue = Heap.of(routes.map((place, route) => (route.paise, place)), (a, b) => a < b)
+  while queue.pop((a, b) => a < b) is some((paise, place)) {
+    if place == supply { break }
+    if paise > routes[place].paise { continue }
+    @each_way_out(place, (junction, exit) => {
+      next = @place_of(exit.to)
+      trench = Trench { segment: exit.segment, from: exit.to, to: junction }
+      if @offer(edit routes, next, paise, exit.paise, :dig(trench)) {
+        queue.push((paise + exit.paise, next), (a, b) => a < b)
+      }
+    })
+  }
+
+  routes
+}
+
+fn Search.each_way_out(self, place: Junction, visit: fn(Junction, Exit)) {
+  if @ways_out.get(place) is some(ways_out) {
+    for (junction, exit) in ways_out { visit(junction, exit) }
+  } else {
+    for exit in @layout.exits[place] { visit(place, exit) }
+  }
+}
+
+// Adds the trenches of a subset's route to a place. It only recurses where the subset splits.
+fn Search.trace_back(self, subset: Subset, end: Place, edit trenches: List<Trench>) {
+  var place = end
+  loop {
+    match @routes[subset][place].last_step {
+      :start => return
+      :dig(trench) => {
+        trenches.push(trench)
+        place = @place_of(trench.to)
+      }
+      :join(part) => {
+        @trace_back(part, place, edit trenches)
+        return @trace_back(subset - part, place, edit trenches)
+      }
+    }
+  }
+}
