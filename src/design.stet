@@ -1,7 +1,17 @@
 // Makes the plans that the report compares.
 import ./old_module { OldModule, Street }
 import ./plan { Flaw, Plan }
+import ./reroute
 import ./survey { Survey }
+
+pub type Design { pub readonly old_plan: Plan, pub readonly new_plan: Plan }
+
+pub fn Design.of(survey: Survey) -> Design {
+  old_plan = house_by_house(survey)
+  new_plan = Plan.of(survey, reroute.improve(old_plan))
+  if new_plan.cost > old_plan.cost { fail Flaw.costs_more }
+  Design { old_plan, new_plan }
+}
 
 // The old module's plan. Nothing is proved of its C, so its answer is checked like any other.
 fn house_by_house(survey: Survey) -> Plan {

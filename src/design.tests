@@ -1,4 +1,4 @@
-import ./helpers { random_town, sketch }
+import ./helpers { least_possible_cost, random_town, sketch }
 import ./old_module { Extensions }
 
 // Connects each house in turn by its cheapest route, which is found by trying every street again
@@ -39,4 +39,31 @@ test "a wrong answer from the old module is refused" {
   expect house_by_house(survey) fails :wrong_cost
   OldModule.extend.answer_next(Extensions { dug: [], cost: 0 })
   expect house_by_house(survey) fails :applicant_left_out
+}
+
+// Few lengths, so that routes often tie.
+test "any town gets plans that pass the checks" (seed: u64, house_count: u8) {
+  survey = random_town(seed, junction_count: 60, segment_count: 110, house_count, longest: 3)
+  design = Design.of(survey)
+  expect design.new_plan.unconnected == design.old_plan.unconnected
+}
+
+// Two houses and their fork fit in one group, so the search is exact.
+test "two houses always get the cheapest plan there is" (seed: u64) {
+  survey = random_town(seed, junction_count: 7, segment_count: 13, house_count: 2, longest: 9)
+  expect Design.of(survey).new_plan.cost.units == least_possible_cost(survey)
+}
+
+// This isn't so in every town, but it shows if a change makes the search worse.
+test "a hundred small towns get the cheapest plan there is, which the old module misses in six" {
+  var missed_count = 0
+  for seed in 0..100 {
+    survey =
+      random_town(u64(seed), junction_count: 10, segment_count: 15, house_count: 6, longest: 9)
+    design = Design.of(survey)
+    expect design.new_plan.cost.units == least_possible_cost(survey)
+    if design.old_plan.cost > design.new_plan.cost { missed_count += 1 }
+  }
+
+  expect missed_count == 6
 }

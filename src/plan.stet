@@ -19,6 +19,7 @@ pub table Flaw       | message: Str {
   dead_end           | "a trench serves nobody"
   applicant_left_out | "an applicant who can be reached has no gas"
   wrong_cost         | "a cost isn't the sum of its trenches' prices"
+  costs_more         | "the new plan costs more than the old one"
 }
 
 pub fn Plan.of(survey: Survey, dug: [SegmentId]) -> Plan {
