@@ -1,0 +1,71 @@
+import ./helpers { random_town, sketch }
+import ./old_module { OldModule }
+import ./survey { Applicant, Survey }
+
+expect grouped<Rupees>(0) == "0.00"
+  and grouped<Rupees>(999.99) == "999.99"
+  and grouped<Rupees>(1000) == "1,000.00"
+
+expect grouped<Rupees>(99_999.5) == "99,999.50" and grouped<Rupees>(12_345_678) == "1,23,45,678.00"
+
+fn report_on(survey: Survey) -> Text { write(Design.of(survey), OldModule.rates()) }
+
+test "a report has the trenches, the other applicants, the lengths and both costs" {
+  survey = sketch("M=N, N-A 10, N-X 8, X-A 3, X-B 3.5, B#C, D-E", "ABBMCDZ")
+  expect report_on(survey) == """
+    Preliminary trench plan. Pipe sizes are left to the engineers.
+    Applicants connected: 4 of 7
+
+    Trenches, outward from the main
+    Segment  From      To  Surface  Metres    Rupees  Serves  Applicants at its end
+    NX       N (main)  X   earth      8.00  3,600.00       3
+    XA       X         A   earth      3.00  1,350.00       1  house 1
+    XB       X         B   earth      3.50  1,575.00       2  house 2, house 3
+
+    On the existing main, with no trench
+    Applicant  Junction
+    house 4    M
+
+    Not connected
+    Applicant  Junction  Reason
+    house 5    C         every route uses a forbidden street
+    house 6    D         its streets don't lead to the main
+    house 7    Z         no segment has this junction
+
+    Lengths by surface
+    Surface   Rupees/m  Metres    Rupees  Old metres  Old rupees
+    earth       450.00   14.50  6,525.00       16.50    7,425.00
+    gravel      800.00    0.00      0.00        0.00        0.00
+    paver     1,500.00    0.00      0.00        0.00        0.00
+    bitumen   2,600.00    0.00      0.00        0.00        0.00
+    concrete  4,200.00    0.00      0.00        0.00        0.00
+    Total                14.50  6,525.00       16.50    7,425.00
+
+    Costs
+    Plan                    Rupees
+    Old, house by house   7,425.00
+    New, shared trenches  6,525.00
+    Saving                  900.00
+
+    """
+}
+
+test "with no applicants, there are only the totals" {
+  report = report_on(sketch("M=N, N-A", ""))
+  expect report.contains("Applicants connected: 0 of 0\n\nLengths by surface\n")
+}
+
+test "a name can't add a line to the report, or send an escape to the terminal" {
+  survey = sketch("M=N, N-A", "")
+  applicant = Applicant { name: "Asha\nSaving\u{1b}[2J", junction: each(0, 2) }
+  report = report_on(Survey.new(survey.junctions, survey.segments, [applicant]))
+  expect report.contains("Asha\u{fffd}Saving\u{fffd}[2J")
+}
+
+test "every applicant is named exactly once" (seed: u64) {
+  survey = random_town(seed, junction_count: 20, segment_count: 25, house_count: 12, longest: 99)
+  report = report_on(survey).replace(",", " ")
+  for applicant in survey.applicants {
+    expect report.words().list().count(word => word == applicant.name) == 1
+  }
+}
