@@ -5,8 +5,12 @@ import ./reroute
 import ./survey { Survey }
 
 pub type Design { pub readonly old_plan: Plan, pub readonly new_plan: Plan }
+  claim @new_plan.cost <= @old_plan.cost
+  claim identical(@new_plan.survey, @old_plan.survey)
 
 pub fn Design.of(survey: Survey) -> Design {
+  claim if succeeds { identical(result.new_plan.survey, survey) }
+
   old_plan = house_by_house(survey)
   new_plan = Plan.of(survey, reroute.improve(old_plan))
   if new_plan.cost > old_plan.cost { fail Flaw.costs_more }

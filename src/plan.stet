@@ -12,6 +12,59 @@ pub type Plan {
   pub readonly unconnected: List<Applicant>,
   pub readonly cost: Rupees,
 }
+  claim every trench in @trenches { follows_open_street(@survey, trench) }
+  claim grows_from_main(@survey, @trenches)
+  claim every at in 0..@trenches.size { is_needed(@survey, @trenches, at + 1, @trenches[at].to) }
+  claim @unconnected
+    == @survey.applicants.filter(applicant => not has_gas(@survey, @trenches, applicant.junction))
+  claim every applicant in @unconnected { is_cut_off(@survey, applicant.junction) }
+  claim @cost == @trenches.sum(trench => charge(@survey, trench))
+
+pub spec fn follows_open_street(survey: Survey, trench: Trench) -> Bool {
+  segment = survey.segments.get(trench.segment) else return false
+  segment.status is :open
+    and ((segment.from == trench.from and segment.to == trench.to)
+      or (segment.from == trench.to and segment.to == trench.from))
+}
+
+pub spec fn charge(survey: Survey, trench: Trench) -> Rupees {
+  segment = survey.segments.get(trench.segment) else return 0
+  segment.price
+}
+
+pub spec fn is_on_main(survey: Survey, junction: Int) -> Bool {
+  0 <= junction < survey.on_main.size and survey.on_main[junction]
+}
+
+pub spec fn has_gas(survey: Survey, trenches: [Trench], junction: Int) -> Bool {
+  is_on_main(survey, junction) or any trench in trenches { trench.to == junction }
+}
+
+// Each trench takes gas from a junction that has it by then, to one that doesn't.
+pub spec fn grows_from_main(survey: Survey, trenches: [Trench]) -> Bool {
+  every at in 0..trenches.size {
+    has_gas(survey, trenches[..at], trenches[at].from)
+      and not has_gas(survey, trenches[..at], trenches[at].to)
+  }
+}
+
+// The junction has an applicant, or feeds one of the trenches from `first` on.
+pub spec fn is_needed(survey: Survey, trenches: [Trench], first: Size, junction: Int) -> Bool {
+  (any applicant in survey.applicants { applicant.junction == junction })
+    or any at in first..trenches.size { trenches[at].from == junction }
+}
+
+// The steps, which needn't be dug, lead along open streets from the main to `end`.
+pub spec fn is_path(survey: Survey, steps: [Trench], end: Int) -> Bool {
+  last = steps.last() else return is_on_main(survey, end)
+  last.to == end
+    and follows_open_street(survey, last)
+    and is_path(survey, steps[..steps.size - 1], last.from)
+}
+
+pub spec fn is_cut_off(survey: Survey, junction: Int) -> Bool {
+  every steps: List<Trench> { not is_path(survey, steps, junction) }
+}
 
 pub table Flaw       | message: Str {
   closed_street      | "a trench isn't on an open street"
@@ -23,6 +76,8 @@ pub table Flaw       | message: Str {
 }
 
 pub fn Plan.of(survey: Survey, dug: [SegmentId]) -> Plan {
+  claim if succeeds { identical(result.survey, survey) }
+
   if not dug.all(id => id < survey.segments.size) { fail Flaw.closed_street }
   trenches = outward_from_main(survey, dug)
   if trenches.size != dug.size { fail Flaw.not_a_tree }
@@ -56,6 +111,8 @@ fn outward_from_main(survey: Survey, dug: [SegmentId]) -> List<Trench> {
 }
 
 fn Plan.checked(survey: Survey, take trenches: List<Trench>, is_reachable: [Bool]) -> Plan {
+  claim if succeeds { identical(result.survey, survey) }
+
   if not trenches.all(trench => is_on_open_street(survey, trench)) { fail Flaw.closed_street }
   is_fed = fed_junctions(survey, trenches) else fail Flaw.not_a_tree
   if not has_no_dead_end(survey, trenches) { fail Flaw.dead_end }
@@ -66,11 +123,19 @@ fn Plan.checked(survey: Survey, take trenches: List<Trench>, is_reachable: [Bool
     fail Flaw.applicant_left_out
   }
 
+  prove every applicant in unconnected { is_cut_off(survey, applicant.junction) } by {
+    prove every steps: List<Trench> { not is_path(survey, steps, applicant.junction) } by {
+      paths_stay_inside(survey, is_reachable, steps, applicant.junction)
+    }
+  }
+
   cost = trenches.sum(trench => survey.segments[trench.segment].price)
   Plan { survey, trenches, unconnected, cost }
 }
 
 fn is_on_open_street(survey: Survey, trench: Trench) -> Bool {
+  claim result == follows_open_street(survey, trench)
+
   segment = survey.segments.get(trench.segment) else return false
   segment.status is :open
     and segment.touches(trench.from)
@@ -79,8 +144,21 @@ fn is_on_open_street(survey: Survey, trench: Trench) -> Bool {
 
 // Returns none unless each trench takes gas from a junction that has it to one that doesn't.
 fn fed_junctions(survey: Survey, trenches: [Trench]) -> List<Bool>? {
+  claim if result is some(is_fed) {
+    grows_from_main(survey, trenches)
+      and is_fed.size == survey.on_main.size
+      and every junction in 0..is_fed.size {
+        is_fed[junction] == has_gas(survey, trenches, junction)
+      }
+  }
+
   var is_fed = survey.on_main
-  for trench in trenches {
+  for at, trench in trenches {
+    invariant is_fed.size == survey.on_main.size and grows_from_main(survey, trenches[..at])
+    invariant every junction in 0..is_fed.size {
+      is_fed[junction] == has_gas(survey, trenches[..at], junction)
+    }
+
     if not is_fed[trench.from] or is_fed[trench.to] { return none }
     is_fed[trench.to] = true
   }
@@ -89,9 +167,21 @@ fn fed_junctions(survey: Survey, trenches: [Trench]) -> List<Bool>? {
 }
 
 fn has_no_dead_end(survey: Survey, trenches: [Trench]) -> Bool {
+  claim if result {
+    every at in 0..trenches.size { is_needed(survey, trenches, at + 1, trenches[at].to) }
+  }
+
   var needs_gas = List.filled(survey.junctions.size, false)
   for applicant in survey.applicants { needs_gas[applicant.junction] = true }
-  for trench in reverse trenches {
+  for at, trench in reverse trenches {
+    invariant every junction in 0..needs_gas.size {
+      if needs_gas[junction] { is_needed(survey, trenches, at, junction) }
+    }
+
+    invariant every done in at..trenches.size {
+      is_needed(survey, trenches, done + 1, trenches[done].to)
+    }
+
     if not needs_gas[trench.to] { return false }
     needs_gas[trench.from] = true
   }
@@ -106,4 +196,13 @@ fn holds_all_routes(survey: Survey, region: [Bool]) -> Bool {
     :open => region[segment.from] == region[segment.to]
     :forbidden => true
   })
+}
+
+proof fn paths_stay_inside(survey: Survey, region: [Bool], steps: [Trench], end: Int) {
+  require region.size <= 1 << 48, holds_all_routes(survey, region)
+  claim if is_path(survey, steps, end) { 0 <= end < region.size and region[end] }
+
+  if steps.last() is some(last) {
+    paths_stay_inside(survey, region, steps[..steps.size - 1], last.from)
+  }
 }
