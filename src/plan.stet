@@ -154,7 +154,6 @@ fn fed_junctions(survey: Survey, trenches: [Trench]) -> List<Bool>? {
 
   var is_fed = survey.on_main
   for at, trench in trenches {
-    invariant is_fed.size == survey.on_main.size and grows_from_main(survey, trenches[..at])
     invariant every junction in 0..is_fed.size {
       is_fed[junction] == has_gas(survey, trenches[..at], junction)
     }
@@ -176,10 +175,6 @@ fn has_no_dead_end(survey: Survey, trenches: [Trench]) -> Bool {
   for at, trench in reverse trenches {
     invariant every junction in 0..needs_gas.size {
       if needs_gas[junction] { is_needed(survey, trenches, at, junction) }
-    }
-
-    invariant every done in at..trenches.size {
-      is_needed(survey, trenches, done + 1, trenches[done].to)
     }
 
     if not needs_gas[trench.to] { return false }

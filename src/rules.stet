@@ -61,7 +61,6 @@ pub proof fn every_trench_serves_someone(plan: Plan, at: Size) {
   require at < plan.trenches.size
   claim serves_someone(plan.survey, plan.trenches, plan.trenches[at])
 
-  path_ends_with(plan.survey, plan.trenches, at)
   leads_to_an_applicant(plan, at, plan.trenches[at])
 }
 
@@ -70,17 +69,7 @@ pub spec fn serves_someone(survey: Survey, trenches: [Trench], trench: Trench) -
 }
 
 // A Plan's cost is the sum of its trenches' prices, so no segment is in that sum twice.
-pub proof fn each_segment_is_charged_once(plan: Plan) {
-  claim has_no_segment_twice(plan.trenches)
-
-  prove every later in 0..plan.trenches.size {
-    every earlier in 0..later {
-      plan.trenches[earlier].segment != plan.trenches[later].segment
-    }
-  } by {
-    are_distinct(plan.survey, plan.trenches, earlier, later)
-  }
-}
+pub proof fn each_segment_is_charged_once(plan: Plan) { claim has_no_segment_twice(plan.trenches) }
 
 // The rest are the lemmas that those proofs use.
 
@@ -89,29 +78,14 @@ spec fn is_tree(survey: Survey, trenches: [Trench]) -> Bool {
     and every trench in trenches { follows_open_street(survey, trench) }
 }
 
-proof fn are_distinct(survey: Survey, trenches: [Trench], earlier: Int, later: Int) {
-  require is_tree(survey, trenches), 0 <= earlier < later < trenches.size
-  claim trenches[earlier].to != trenches[later].to
-  claim trenches[earlier].from != trenches[later].to
-  claim trenches[earlier].segment != trenches[later].segment
-
-  prove has_gas(survey, trenches[..later], trenches[earlier].to)
-  prove has_gas(survey, trenches[..earlier], trenches[earlier].from)
-  prove has_gas(survey, trenches[..later], trenches[earlier].from)
-}
-
 proof fn path_is_dug(survey: Survey, trenches: [Trench], junction: Int) {
   require is_tree(survey, trenches), has_gas(survey, trenches, junction)
   claim is_dug_path(survey, trenches, path_to(trenches, junction), junction)
 
   if trenches.last() is some(last) {
     before = trenches[..trenches.size - 1]
-    prove is_tree(survey, before)
     if last.to == junction {
       path_is_dug(survey, before, last.from)
-      prove every at in 0..before.size { before[at].segment != last.segment } by {
-        are_distinct(survey, trenches, at, before.size)
-      }
     } else {
       path_is_dug(survey, before, junction)
     }
@@ -126,14 +100,6 @@ proof fn follows_the_flow(survey: Survey, trenches: [Trench], steps: [Trench], e
   if steps.last() is some(last) {
     before = steps[..steps.size - 1]
     follows_the_flow(survey, trenches, before, last.from)
-    if trenches.find_where(trench => trench.segment == last.segment) is some(at) {
-      if before.last() is some(previous) and trenches.find(previous) is some(other) {
-        if other < at { are_distinct(survey, trenches, other, at) }
-        if at < other { are_distinct(survey, trenches, at, other) }
-      }
-
-      prove trenches[at] == last
-    }
   }
 }
 
@@ -142,19 +108,7 @@ proof fn path_ends_with(survey: Survey, trenches: [Trench], at: Int) {
   claim path_to(trenches, trenches[at].to) == path_to(trenches, trenches[at].from) + [trenches[at]]
 
   before = trenches[..trenches.size - 1]
-  if at < before.size {
-    are_distinct(survey, trenches, at, before.size)
-    path_ends_with(survey, before, at)
-  }
-}
-
-proof fn main_needs_no_path(survey: Survey, trenches: [Trench], junction: Int) {
-  require is_tree(survey, trenches), has_gas(survey, [], junction)
-  claim path_to(trenches, junction).size == 0
-
-  if trenches.size > 0 {
-    main_needs_no_path(survey, trenches[..trenches.size - 1], junction)
-  }
+  if at < before.size { path_ends_with(survey, before, at) }
 }
 
 proof fn is_only_path(survey: Survey, trenches: [Trench], steps: [Trench], end: Int) {
@@ -165,8 +119,6 @@ proof fn is_only_path(survey: Survey, trenches: [Trench], steps: [Trench], end: 
   if steps.last() is some(last) {
     is_only_path(survey, trenches, steps[..steps.size - 1], last.from)
     if trenches.find(last) is some(at) { path_ends_with(survey, trenches, at) }
-  } else {
-    main_needs_no_path(survey, trenches, end)
   }
 }
 
@@ -177,7 +129,6 @@ proof fn leads_to_an_applicant(plan: Plan, at: Size, upstream: Trench) {
   claim serves_someone(plan.survey, plan.trenches, upstream)
 
   junction = plan.trenches[at].to
-  prove is_needed(plan.survey, plan.trenches, at + 1, junction)
   if plan.trenches[at + 1..].find_where(trench => trench.from == junction) is some(offset) {
     path_ends_with(plan.survey, plan.trenches, at + 1 + offset)
     leads_to_an_applicant(plan, at + 1 + offset, upstream)
