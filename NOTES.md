@@ -17,3 +17,17 @@
 4. No trench ends without serving someone.
 5. A segment is charged exactly once, however many houses share it, at the old module's price.
 6. The new plan never costs more than the old module's.
+
+## Other rules
+- A trench covers a whole segment. The service pipe from a junction to a house isn't priced.
+- An applicant whose junction is on the main is connected, with no trench.
+- An applicant whose junction no segment has is listed as unconnected, and doesn't stop the run.
+- Streets with no `main` segment are refused.
+- Every segment needs a length and a known surface, even if it's forbidden or on the main.
+- Columns may come in any order, and others are ignored. Spaces around a cell are dropped.
+- Names and statuses are case-sensitive. Headers and surfaces aren't.
+- Two segments may join the same junctions. One that ends where it starts is never dug.
+- The only limit on size is that all the segments' prices, in paise, add up to a 64-bit number.
+- A branch is only rerouted if that's strictly cheaper. The same files always give the same plan, but
+  the order of their rows can change it.
+- Amounts are exact, and their digits are grouped in lakhs and crores.
