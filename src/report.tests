@@ -69,3 +69,37 @@ test "every applicant is named exactly once" (seed: u64) {
     expect report.words().list().count(word => word == applicant.name) == 1
   }
 }
+
+// The rows of a printed table, as words, without commas or the mark on the main.
+fn printed_rows(report: Str, title: Str) -> List<List<Text>> {
+  plain = report.replace(",", "").replace(" (main)", "")
+  section =
+    plain.split_text("\n\n").first_where(section => section.starts_with(title)) else return []
+  section.lines()[2..].map(line => line.words().map(word => Text(word)))
+}
+
+// Walks from each house back to the main, by the printed From and To alone.
+fn houses_downstream(survey: Survey, rows: [List<Text>]) -> List<Int> {
+  var counts = List.filled(rows.size, 0)
+  for applicant in survey.applicants {
+    var junction = survey.junctions[applicant.junction]
+    while rows.find_where(row => row[2] == junction) is some(at) {
+      counts[at] += 1
+      junction = rows[at][1]
+    }
+  }
+
+  counts
+}
+
+test "Serves counts the houses whose gas passes through a trench" (seed: u64, house_count: u8) {
+  survey = random_town(seed, junction_count: 40, segment_count: 50, house_count, longest: 99)
+  rows = printed_rows(report_on(survey), "Trenches")
+  expect rows.map(row => row[6]) == houses_downstream(survey, rows).map(count => "{count}")
+}
+
+test "a trunk serves thousands, and not those on the main or cut off" {
+  houses = "A".repeat(7) + "B".repeat(1200) + "C".repeat(300) + "NNZD"
+  rows = printed_rows(report_on(sketch("M=N, N-A, A-X, X-B, X-C, C#D", houses)), "Trenches")
+  expect rows.map(row => "{row[0]} {row[6]}") == ["NA 1507", "AX 1500", "XB 1200", "XC 300"]
+}

@@ -37,15 +37,16 @@ awk '
     if ($6 == "main") { has_gas[$2] = has_gas[$3] = 1; join($2, "main") }
     next
   }
-  FILENAME == "applicants.csv" { home[$1] = $2; is_used[$2] = 1; next }
+  FILENAME == "applicants.csv" { home[$1] = $2; next }
 
   NF == 0 { section = ""; next }
   section == "" { section = $1; getline; next }
   section == "Trenches" {
     check(status[$1] == "open" && (ends[$1] == $2 " " $3 || ends[$1] == $3 " " $2), $1 " is an open street")
     check(($2 in has_gas) && !($3 in has_gas), $3 " has one path to the main")
-    has_gas[$3] = is_used[$2] = is_end[$3] = 1
+    has_gas[$3] = 1
     dug[surface[$1]] += cm[$1]
+    upstream[$3] = $2; serves[$3] = $7
   }
   section == "Not" { is_listed[$1] = 1; listed_count++ }
   section == "Lengths" && $1 != "Total" {
@@ -55,7 +56,12 @@ awk '
   section == "Costs" { printed[$1] = hundredths($NF) }
 
   END {
-    for (j in is_end) check(j in is_used, "the trench to " j " serves someone")
+    if (is_broken) exit 1  # The trenches may form a loop, and then this walk would never end.
+    for (h in home) for (j = home[h]; j in upstream; j = upstream[j]) downstream[j]++
+    for (j in upstream) {
+      check(downstream[j] > 0, "the trench to " j " serves someone")
+      check(serves[j] == downstream[j], "the trench to " j " serves " downstream[j] ", as printed")
+    }
     for (h in home) {
       can_reach = root(home[h]) == root("main")
       check((home[h] in has_gas) == can_reach && (h in is_listed) != can_reach, h " has gas or is listed")
