@@ -50,6 +50,26 @@ pub fn random_town(
   input.read_survey(streets_csv, applicants_csv)
 }
 
+// Square blocks of similar streets, with the main at one corner. Many routes cost nearly the same,
+// so there's far more to reroute than in a random town.
+pub fn random_grid(seed: u64, side: Size, house_count: Size) -> Survey {
+  var rng = random.new(seed)
+  var streets_csv = "segment,from,to,length_m,surface,status\nmain,M,J0,1,earth,main\n"
+  for at in 0..side * side {
+    if (at + 1) % side > 0 {
+      streets_csv.add("E{at},J{at},J{at + 1},{20 + rng.below(20)},earth,open\n")
+    }
+
+    if at >= side {
+      streets_csv.add("N{at},J{at},J{at - side},{20 + rng.below(20)},earth,open\n")
+    }
+  }
+
+  var applicants_csv = "applicant,junction\n"
+  for id in 0..house_count { applicants_csv.add("H{id},J{rng.below(side * side)}\n") }
+  input.read_survey(streets_csv, applicants_csv)
+}
+
 // The reverse of `ids`, in alphabetical order.
 pub fn names(survey: Survey, segments: [SegmentId]) -> Text {
   segments.map(id => survey.segments[id].name).sorted().join(" ")

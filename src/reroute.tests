@@ -1,4 +1,7 @@
-import ./helpers { ids, names, sketch }
+import ./design { Design }
+import ./helpers { ids, names, random_grid, random_town, sketch }
+import ./input
+import ./survey { Segment, Survey }
 
 fn improved(streets: Str, houses: Str, dug: Str) -> Text {
   survey = sketch(streets, houses)
@@ -24,6 +27,95 @@ test "houses on different taps come to share one trench" {
 test "a fork is moved, which no change to one branch could do" {
   streets = "M=N, N-X 6, X-A 6, X-B 6, X-C 6, N-Y 5, Y-A 6, Y-B 6, Y-C 6"
   expect improved(streets, "ABC", "NX XA XB XC") == "NY YA YB YC"
+}
+
+// Four would dig 39 m in place of 40, but three would dig 31 in place of 30.
+test "four houses share a trench that wouldn't pay for any three" {
+  streets = "M=N, N-A 10, N-B 10, N-C 10, N-D 10, N-X 7, X-A 8, X-B 8, X-C 8, X-D 8"
+  expect improved(streets, "ABC", "NA NB NC") == "NA NB NC"
+  expect improved(streets, "ABCD", "NA NB NC ND") == "NX XA XB XC XD"
+}
+
+// The 49 m would beat the 50, so this is one way that the plan misses the cheapest.
+test "no more than four branches are removed together" {
+  direct = "M=N, N-A 10, N-B 10, N-C 10, N-D 10, N-E 10"
+  shared = "N-X 4, X-A 9, X-B 9, X-C 9, X-D 9, X-E 9"
+  expect improved("{direct}, {shared}", "ABCDE", "NA NB NC ND NE") == "NA NB NC ND NE"
+}
+
+// Each pair of houses has a fork, and a trunk could run through the forks to the main. Only the
+// last pair gains at first, and the trunk then comes near the one before it, which has had its
+// turn.
+test "a saving that opens up another is followed to the end, however many passes that takes" {
+  var streets = "segment,from,to,length_m,surface,status\nmain,M,F40,1,earth,main\n"
+  var applicants = "applicant,junction\n"
+  for pair in 0..40 {
+    streets.add("trunk {pair},F{pair},F{pair + 1},7,earth,open\n")
+    for house in ["A{pair}", "B{pair}"] {
+      streets.add("direct {house},M,{house},10,earth,open\n")
+      streets.add("arm {house},F{pair},{house},6,earth,open\n")
+      applicants.add("{house},{house}\n")
+    }
+  }
+
+  design = Design.of(input.read_survey(streets, applicants))
+  expect design.old_plan.cost == 40 * (10 + 10) * 450
+  expect design.new_plan.cost == 40 * (7 + 6 + 6) * 450
+}
+
+test "a branch is tried whether its junction is named first or last" {
+  streets = each("A-N 10, M=N, N-X 3, X-A 3", "M=N, N-X 3, X-A 3, A-N 10")
+  expect improved(streets, "A", "AN") == "NX XA"
+}
+
+test "rerouting a finished plan again changes nothing" (seed: u64) {
+  survey = random_grid(seed, side: 14, house_count: 50)
+  plan = Design.of(survey).new_plan
+  expect improve(plan).sorted() == plan.trenches.map(trench => trench.segment).sorted()
+}
+
+// Takes up the trenches that lead to no house, one at a time.
+fn without_dead_ends(survey: Survey, take dug: List<Segment>) -> List<Segment> {
+  while dug.find_where(segment => [segment.from, segment.to].any(end => {
+    not survey.on_main[end]
+      and not survey.applicants.any(applicant => applicant.junction == end)
+      and dug.count(other => other.from == end or other.to == end) == 1
+  })) is some(at) {
+    dug.remove(at)
+  }
+
+  dug
+}
+
+// What it costs to get gas to each junction, in paise, if the trenches that are kept are free.
+fn costs_to_reach(survey: Survey, kept: [Segment]) -> List<Int?> {
+  var costs: List<Int?> = survey.on_main.map(is_on_main => if is_on_main { 0 } else { none })
+  open = survey.segments.filter(segment => segment.status is :open)
+  prices = open.map(segment => if kept.has(segment) { 0 } else { segment.price.units })
+  loop {
+    before = costs
+    for at, segment in open {
+      for (from, to) in [(segment.from, segment.to), (segment.to, segment.from)] {
+        cost = (costs[from] else continue) + prices[at]
+        costs[to] = min(cost, costs[to] else cost)
+      }
+    }
+
+    if costs == before { return costs }
+  }
+}
+
+// This uses none of the search's own code.
+test "no branch of a finished plan has a cheaper connection" (seed: u64) {
+  survey = random_town(seed, junction_count: 30, segment_count: 55, house_count: 14, longest: 99)
+  plan = Design.of(survey).new_plan
+  dug = plan.trenches.map(trench => survey.segments[trench.segment])
+  for removed in dug {
+    kept = without_dead_ends(survey, dug.filter(segment => segment != removed))
+    saved = plan.cost.units - kept.sum(segment => segment.price.units)
+    costs = costs_to_reach(survey, kept)
+    expect survey.applicants.filter_map(applicant => costs[applicant.junction]).max() == saved
+  }
 }
 
 test "a forbidden short cut isn't taken" {
