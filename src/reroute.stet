@@ -10,6 +10,9 @@ const group_size = 4
 
 // Returns the segments to dig instead. It ends because every change makes the plan cheaper.
 pub fn improve(plan: Plan) -> List<SegmentId> {
+  // It only stops after a pass that takes the branches four at a time, and reroutes none.
+  claim last reroute_each_branch(_, size) returned false and size == 4
+
   var layout = Layout.of(plan.survey, plan.trenches)
 
   // Single branches go first, as they're much quicker to try.
@@ -22,6 +25,9 @@ pub fn improve(plan: Plan) -> List<SegmentId> {
 
 // Returns whether anything changed.
 fn reroute_each_branch(edit layout: Layout, size: Size) -> Bool {
+  claim result == (reroute returned true)
+  claim before nearest_heads(_, _, count) { count == size }
+
   var has_changed = false
   for junction in 0..layout.exits.size {
     if not layout.is_branch_head(junction) { continue }
