@@ -1,5 +1,5 @@
 import ./helpers { least_possible_cost, random_town, sketch }
-import ./old_module { Extensions }
+import ./old_module { Extensions, Rupees }
 
 // Connects each house in turn by its cheapest route, which is found by trying every street again
 // and again. Returns the total in paise.
@@ -39,6 +39,23 @@ test "a wrong answer from the old module is refused" {
   expect house_by_house(survey) fails :wrong_cost
   OldModule.extend.answer_next(Extensions { dug: [], cost: 0 })
   expect house_by_house(survey) fails :applicant_left_out
+}
+
+test "a price that isn't the length at the listed rate is refused, even by a paisa" {
+  OldModule.price.answer_next(each(Rupees.units(44_999), Rupees.units(45_001)))
+  expect Design.of(sketch("N-A 1, M=N", "A")) fails :wrong_price
+}
+
+test "a surface needs exactly one rate" {
+  survey = sketch("M=N, N-A 0.01", "A")
+  (earth, gravel) =
+    (Rate { surface: "earth", per_metre: 450 }, Rate { surface: "gravel", per_metre: 450 })
+  OldModule.rates.answer_next([gravel, earth])
+  expect Design.of(survey).rates == [gravel, earth]
+  OldModule.rates.answer_next([gravel])
+  expect Design.of(survey) fails :wrong_price
+  OldModule.rates.answer_next([earth, gravel, earth])
+  expect Design.of(survey) fails :wrong_price
 }
 
 // Few lengths, so that routes often tie.

@@ -6,7 +6,6 @@ import io
 import system
 import ./design { Design }
 import ./input
-import ./old_module { OldModule }
 import ./report
 
 // Plans shared trenches from the existing gas main to new applicants, and compares their cost with
@@ -42,7 +41,7 @@ fn run(options: Options) {
     fail Failure { problem: :failed_check, message: "a bug spoiled the plan: {flaw.message}" }
   }
 
-  io.write_stdout(report.write(design, OldModule.rates())) catch e {
+  io.write_stdout(report.write(design)) catch e {
     fail Failure { problem: :output_lost, message: "the output is incomplete: {e}" }
   }
 }

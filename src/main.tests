@@ -1,5 +1,5 @@
 import system { FakeDisk, FakeEnv, FakeLog, FakeStdout }
-import ./old_module { Extensions }
+import ./old_module { Extensions, OldModule }
 
 const streets: [u8] = embed "../example/streets.csv"
 const applicants: [u8] = embed "../example/applicants.csv"
@@ -48,4 +48,12 @@ test "nothing is printed if a plan breaks a rule" {
   OldModule.extend.answer_next(Extensions { dug: [9], cost: 105_000 })  // This is the Bazaar.
   expect run_on_example() == 4 and Stdout.out == ""
   expect Log.lines == ["trenches: a bug spoiled the plan: a trench isn't on an open street"]
+}
+
+test "nothing is printed if the prices and the rates disagree" {
+  OldModule.price.answer_next(1)
+  expect run_on_example() == 4 and Stdout.out == ""
+  expect Log.lines == [
+    "trenches: a bug spoiled the plan: a segment's price isn't its length at the one rate for its surface",
+  ]
 }

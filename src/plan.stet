@@ -71,6 +71,7 @@ pub table Flaw       | message: Str {
   not_a_tree         | "the trenches form a loop, or don't all lead to the main"
   dead_end           | "a trench serves nobody"
   applicant_left_out | "an applicant who can be reached has no gas"
+  wrong_price        | "a segment's price isn't its length at the one rate for its surface"
   wrong_cost         | "a cost isn't the sum of its trenches' prices"
   costs_more         | "the new plan costs more than the old one"
 }

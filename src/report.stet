@@ -1,11 +1,11 @@
 // Writes a Design for people to read.
 import unicode
 import ./design { Design }
-import ./old_module { Metres, Rate, Rupees }
+import ./old_module { Metres, Rupees }
 import ./plan { Plan }
 import ./survey { Segment }
 
-pub fn write(design: Design, rates: [Rate]) -> Text {
+pub fn write(design: Design) -> Text {
   plan = design.new_plan
   applicant_count = plan.survey.applicants.size
   heading = """
@@ -19,7 +19,7 @@ pub fn write(design: Design, rates: [Rate]) -> Text {
     trenches(plan),
     on_the_main(plan),
     unconnected(plan),
-    lengths_by_surface(design, rates),
+    lengths_by_surface(design),
     costs(design),
   ]
 
@@ -115,9 +115,9 @@ fn totals(plan: Plan, is_chosen: fn(Segment) -> Bool) -> List<Text> {
   [grouped(length), grouped(cost)]
 }
 
-fn lengths_by_surface(design: Design, rates: [Rate]) -> Text {
+fn lengths_by_surface(design: Design) -> Text {
   var rows = List<List<Text>>()
-  for rate in rates {
+  for rate in design.rates {
     var row: List<Text> = [rate.surface, grouped(rate.per_metre)]
     row += totals(design.new_plan, segment => segment.surface == rate.surface)
     row += totals(design.old_plan, segment => segment.surface == rate.surface)

@@ -1,5 +1,4 @@
 import ./helpers { random_town, sketch }
-import ./old_module { OldModule }
 import ./survey { Applicant, Survey }
 
 expect grouped<Rupees>(0) == "0.00"
@@ -8,7 +7,7 @@ expect grouped<Rupees>(0) == "0.00"
 
 expect grouped<Rupees>(99_999.5) == "99,999.50" and grouped<Rupees>(12_345_678) == "1,23,45,678.00"
 
-fn report_on(survey: Survey) -> Text { write(Design.of(survey), OldModule.rates()) }
+fn report_on(survey: Survey) -> Text { write(Design.of(survey)) }
 
 test "a report has the trenches, the other applicants, the lengths and both costs" {
   survey = sketch("M=N, N-A 10, N-X 8, X-A 3, X-B 3.5, B#C, D-E", "ABBMCDZ")
