@@ -3,6 +3,7 @@ import unicode
 import ./design { Design }
 import ./old_module { Metres, Rupees }
 import ./plan { Plan }
+import ./serves
 import ./survey { Segment }
 
 pub fn write(design: Design) -> Text {
@@ -43,10 +44,7 @@ fn trenches(plan: Plan) -> Text {
   var applicants_at = List.filled(survey.junctions.size, List<Text>())
   for applicant in survey.applicants { applicants_at[applicant.junction].push(applicant.name) }
 
-  // The engineers size a pipe by the number of houses downstream of it.
-  var served = applicants_at.map(names => Int(names.size))
-  for trench in reverse plan.trenches { served[trench.from] += served[trench.to] }
-
+  served = serves.by_junction(plan)
   var rows = List<List<Text>>()
   for trench in plan.trenches {
     segment = survey.segments[trench.segment]
