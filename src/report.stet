@@ -1,10 +1,9 @@
 // Writes a Design for people to read.
 import unicode
 import ./design { Design }
-import ./old_module { Metres, Rupees }
 import ./plan { Plan }
 import ./serves
-import ./survey { Segment }
+import ./totals { Total }
 
 pub fn write(design: Design) -> Text {
   plan = design.new_plan
@@ -100,30 +99,19 @@ fn unconnected(plan: Plan) -> Text {
   section("Not connected", ["Applicant", "Junction", "Reason"], rows)
 }
 
-// The metres and the rupees of a plan's trenches on the chosen segments.
-fn totals(plan: Plan, is_chosen: fn(Segment) -> Bool) -> List<Text> {
-  var length: Metres = 0, cost: Rupees = 0
-  for trench in plan.trenches {
-    segment = plan.survey.segments[trench.segment]
-    if not is_chosen(segment) { continue }
-    length += segment.length
-    cost += segment.price
-  }
-
-  [grouped(length), grouped(cost)]
-}
+fn cells(total: Total) -> List<Text> { [grouped(total.length), grouped(total.cost)] }
 
 fn lengths_by_surface(design: Design) -> Text {
   var rows = List<List<Text>>()
   for rate in design.rates {
     var row: List<Text> = [rate.surface, grouped(rate.per_metre)]
-    row += totals(design.new_plan, segment => segment.surface == rate.surface)
-    row += totals(design.old_plan, segment => segment.surface == rate.surface)
+    row += cells(totals.on_surface(design.new_plan, rate.surface))
+    row += cells(totals.on_surface(design.old_plan, rate.surface))
     rows.push(row)
   }
 
   label: List<Text> = ["Total", ""]
-  rows.push(label + totals(design.new_plan, _ => true) + totals(design.old_plan, _ => true))
+  rows.push(label + cells(totals.in_all(design.new_plan)) + cells(totals.in_all(design.old_plan)))
   section(
     "Lengths by surface",
     ["Surface", "Rupees/m", "Metres", "Rupees", "Old metres", "Old rupees"],

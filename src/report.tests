@@ -1,4 +1,5 @@
 import ./helpers { random_town, sketch }
+import ./old_module { OldModule, Rupees }
 import ./survey { Applicant, Survey }
 
 expect grouped<Rupees>(0) == "0.00"
@@ -101,4 +102,47 @@ test "a trunk serves thousands, and not those on the main or cut off" {
   houses = "A".repeat(7) + "B".repeat(1200) + "C".repeat(300) + "NNZD"
   rows = printed_rows(report_on(sketch("M=N, N-A, A-X, X-B, X-C, C#D", houses)), "Trenches")
   expect rows.map(row => "{row[0]} {row[6]}") == ["NA 1507", "AX 1500", "XB 1200", "XC 300"]
+}
+
+fn hundredths(cell: Str) -> Int { cell.replace(".", "").to_int() else panic("that's a number") }
+
+fn column_sum(rows: [List<Text>], column: Size) -> Int { rows.sum(row => hundredths(row[column])) }
+
+// This is what a reader could check with a calculator, and the list of streets.
+test "the printed metres and rupees agree with the streets, and add up" (seed: u64) {
+  survey = random_town(seed, junction_count: 30, segment_count: 55, house_count: 14, longest: 9999)
+  report = report_on(survey)
+  trenches = printed_rows(report, "Trenches")
+  for row in trenches {
+    segment =
+      survey.segments.first_where(segment => segment.name == row[0]) else panic("it's there")
+    expect row[1..3].sorted()
+      == [survey.junctions[segment.from], survey.junctions[segment.to]].sorted()
+    expect row[3] == segment.surface and hundredths(row[4]) == segment.length.units
+  }
+
+  var surfaces = printed_rows(report, "Lengths")
+  total = surfaces.pop() else panic("there's a total")
+  expect surfaces.map(row => row[..2].join(" "))
+    == OldModule.rates().map(rate => "{rate.surface} {rate.per_metre}")
+  for row in surfaces {
+    (rate, dug) = (hundredths(row[1]), trenches.filter(trench => trench[3] == row[0]))
+    expect dug.all(trench => 100 * hundredths(trench[5]) == hundredths(trench[4]) * rate)
+    expect hundredths(row[2]) == column_sum(dug, 4) and hundredths(row[3]) == column_sum(dug, 5)
+    expect 100 * hundredths(row[5]) == hundredths(row[4]) * rate
+  }
+
+  // The total has no rate, so its words are one place to the left.
+  for column in 2..6 {
+    expect hundredths(total[column - 1]) == column_sum(surfaces, column)
+  }
+
+  (new_cost, old_cost) = (hundredths(total[2]), hundredths(total[4]))
+  expect printed_rows(report, "Costs").map(row => hundredths(row[row.size - 1]))
+    == [old_cost, new_cost, old_cost - new_cost]
+}
+
+test "the largest plan that can be priced is printed exactly" {
+  report = report_on(sketch("M=N 0.01, N-A 204963823041217.22, A-B 0.01", "B"))
+  expect report.contains("  20,49,63,82,30,41,217.23  92,23,37,20,36,85,47,753.50  ")
 }

@@ -1,0 +1,89 @@
+// Adds up a plan's metres and rupees, by surface and in all.
+import ./design { is_priced_by }
+import ./old_module { Metres, Rate, Rupees }
+import ./plan { Plan }
+import ./survey { Segment }
+
+pub data Total { length: Metres = 0, cost: Rupees = 0 }
+
+// The segments that a plan digs.
+pub spec fn dug(plan: Plan) -> [Segment] {
+  plan.trenches.map(trench => plan.survey.segments[trench.segment])
+}
+
+pub spec fn centimetres(segments: [Segment]) -> Int {
+  segments.sum(segment => segment.length.units)
+}
+
+pub spec fn paise(segments: [Segment]) -> Int { segments.sum(segment => segment.price.units) }
+
+pub spec fn of_surface(segments: [Segment], surface: Str) -> [Segment] {
+  segments.filter(segment => segment.surface == surface)
+}
+
+pub fn in_all(plan: Plan) -> Total {
+  claim result.length.units == centimetres(dug(plan))
+  claim result.cost.units == paise(dug(plan)) and result.cost == plan.cost
+
+  add_up(plan, _ => true)
+}
+
+pub fn on_surface(plan: Plan, surface: Str) -> Total {
+  claim result.length.units == centimetres(of_surface(dug(plan), surface))
+  claim result.cost.units == paise(of_surface(dug(plan), surface))
+
+  add_up(plan, segment => segment.surface == surface)
+}
+
+fn add_up(plan: Plan, is_chosen: fn(Segment) -> Bool) -> Total {
+  claim result.length.units == centimetres(dug(plan).filter(is_chosen))
+  claim result.cost.units == paise(dug(plan).filter(is_chosen))
+
+  var total = Total {}
+  for at, trench in plan.trenches {
+    invariant total.length.units == centimetres(dug(plan)[..at].filter(is_chosen))
+    invariant total.cost.units == paise(dug(plan)[..at].filter(is_chosen))
+
+    segment = plan.survey.segments[trench.segment]
+    if not is_chosen(segment) { continue }
+    total.length += segment.length
+    total.cost += segment.price
+  }
+
+  total
+}
+
+// With a row for each rate, no segment is left out of the rows or is in two of them.
+pub proof fn surfaces_add_up(rates: [Rate], segments: [Segment]) {
+  require every segment in segments { is_priced_by(rates, segment) }
+  claim rates.sum(rate => centimetres(of_surface(segments, rate.surface))) == centimetres(segments)
+  claim rates.sum(rate => paise(of_surface(segments, rate.surface))) == paise(segments)
+
+  if segments.last() is some(last) {
+    before = segments[..segments.size - 1]
+    surfaces_add_up(rates, before)
+    one_more_segment(rates, before, last)
+  }
+}
+
+pub proof fn surface_costs_its_length_at_its_rate(rates: [Rate], segments: [Segment], rate: Rate) {
+  require rates.has(rate), every segment in segments { is_priced_by(rates, segment) }
+
+  spec chosen = of_surface(segments, rate.surface)
+  claim 100 * paise(chosen) == centimetres(chosen) * rate.per_metre.units
+
+  if segments.size > 0 {
+    surface_costs_its_length_at_its_rate(rates, segments[..segments.size - 1], rate)
+  }
+}
+
+proof fn one_more_segment(rates: [Rate], before: [Segment], segment: Segment) {
+  spec row_count = rates.count(rate => rate.surface == segment.surface)
+  claim rates.sum(rate => centimetres(of_surface(before + [segment], rate.surface)))
+    == rates.sum(rate => centimetres(of_surface(before, rate.surface)))
+      + row_count * segment.length.units
+  claim rates.sum(rate => paise(of_surface(before + [segment], rate.surface)))
+    == rates.sum(rate => paise(of_surface(before, rate.surface))) + row_count * segment.price.units
+
+  if rates.size > 0 { one_more_segment(rates[..rates.size - 1], before, segment) }
+}
