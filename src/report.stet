@@ -1,9 +1,10 @@
 // Writes a Design for people to read.
-import unicode
 import ./design { Design }
 import ./plan { Plan }
 import ./serves
-import ./totals { Total }
+import ./sheet { Sheet, grouped, shows }
+import ./survey { Segment }
+import ./totals { Total, centimetres, dug, of_surface, paise }
 
 pub fn write(design: Design) -> Text {
   plan = design.new_plan
@@ -16,29 +17,30 @@ pub fn write(design: Design) -> Text {
 
   sections: List<Text> = [
     heading,
-    trenches(plan),
-    on_the_main(plan),
-    unconnected(plan),
-    lengths_by_surface(design),
-    costs(design),
+    trenches(plan).text(),
+    on_the_main(plan).text(),
+    unconnected(plan).text(),
+    lengths_by_surface(design).text(),
+    costs(design).text(),
   ]
 
   sections.filter(section => not section.is_empty()).join("\n")
 }
 
-// A table under a title, or nothing if it has no rows.
-fn section(
-  title: Str,
-  take header: List<Text>,
-  take rows: List<List<Text>>,
-  alignments: [unicode.Align] = [],
-) -> Text {
-  if rows.is_empty() { return "" }
-  rows.insert(0, header)
-  "{title}\n{unicode.format_table(rows, alignments)}"
-}
+fn trenches(plan: Plan) -> Sheet {
+  claim result.rows.size == plan.trenches.size
+  claim every row, trench in plan.trenches {
+    segment = plan.survey.segments[trench.segment]
+    mark = if plan.survey.on_main[trench.from] { " (main)" } else { "" }
+    result.cell(row, "Segment") == segment.name.bytes
+      and result.cell(row, "From") == plan.survey.junctions[trench.from].bytes + mark.bytes
+      and result.cell(row, "To") == plan.survey.junctions[trench.to].bytes
+      and result.cell(row, "Surface") == segment.surface.bytes
+      and shows(result.cell(row, "Metres"), segment.length.units)
+      and shows(result.cell(row, "Rupees"), segment.price.units)
+      and result.cell(row, "Serves") == signed_decimal(serves.houses_served(plan, trench))
+  }
 
-fn trenches(plan: Plan) -> Text {
   survey = plan.survey
   var applicants_at = List.filled(survey.junctions.size, List<Text>())
   for applicant in survey.applicants { applicants_at[applicant.junction].push(applicant.name) }
@@ -59,15 +61,24 @@ fn trenches(plan: Plan) -> Text {
     ])
   }
 
-  section(
-    "Trenches, outward from the main",
-    ["Segment", "From", "To", "Surface", "Metres", "Rupees", "Serves", "Applicants at its end"],
+  Sheet {
+    title: "Trenches, outward from the main",
+    header: [
+      "Segment",
+      "From",
+      "To",
+      "Surface",
+      "Metres",
+      "Rupees",
+      "Serves",
+      "Applicants at its end",
+    ],
     rows,
-    [:left, :left, :left, :left, :right, :right, :right],
-  )
+    alignments: [:left, :left, :left, :left, :right, :right, :right],
+  }
 }
 
-fn on_the_main(plan: Plan) -> Text {
+fn on_the_main(plan: Plan) -> Sheet {
   survey = plan.survey
   var rows = List<List<Text>>()
   for applicant in survey.applicants {
@@ -76,7 +87,7 @@ fn on_the_main(plan: Plan) -> Text {
     }
   }
 
-  section("On the existing main, with no trench", ["Applicant", "Junction"], rows)
+  Sheet { title: "On the existing main, with no trench", header: ["Applicant", "Junction"], rows }
 }
 
 table why_unconnected(is_on_a_street: Bool, has_any_route: Bool) -> Str {
@@ -85,7 +96,12 @@ table why_unconnected(is_on_a_street: Bool, has_any_route: Bool) -> Str {
   true  | false => "its streets don't lead to the main"
 }
 
-fn unconnected(plan: Plan) -> Text {
+fn unconnected(plan: Plan) -> Sheet {
+  claim result.rows.size == plan.unconnected.size
+  claim every row, applicant in plan.unconnected {
+    result.cell(row, "Applicant") == applicant.name.bytes
+  }
+
   survey = plan.survey
   exits = survey.exits(_ => true)
   has_any_route = survey.reachable_by(_ => true)
@@ -96,53 +112,82 @@ fn unconnected(plan: Plan) -> Text {
     rows.push([applicant.name, survey.junctions[at], reason])
   }
 
-  section("Not connected", ["Applicant", "Junction", "Reason"], rows)
+  Sheet { title: "Not connected", header: ["Applicant", "Junction", "Reason"], rows }
 }
 
-fn cells(total: Total) -> List<Text> { [grouped(total.length), grouped(total.cost)] }
+fn totals_row(surface: Str, rate: Str, new_total: Total, old_total: Total) -> List<Text> {
+  [
+    surface,
+    rate,
+    grouped(new_total.length),
+    grouped(new_total.cost),
+    grouped(old_total.length),
+    grouped(old_total.cost),
+  ]
+}
 
-fn lengths_by_surface(design: Design) -> Text {
-  var rows = List<List<Text>>()
-  for rate in design.rates {
-    var row: List<Text> = [rate.surface, grouped(rate.per_metre)]
-    row += cells(totals.on_surface(design.new_plan, rate.surface))
-    row += cells(totals.on_surface(design.old_plan, rate.surface))
-    rows.push(row)
+// The row has the metres and the rupees of these segments, from the new plan and from the old.
+spec fn shows_totals(sheet: Sheet, row: Int, new_dug: [Segment], old_dug: [Segment]) -> Bool {
+  shows(sheet.cell(row, "Metres"), centimetres(new_dug))
+    and shows(sheet.cell(row, "Rupees"), paise(new_dug))
+    and shows(sheet.cell(row, "Old metres"), centimetres(old_dug))
+    and shows(sheet.cell(row, "Old rupees"), paise(old_dug))
+}
+
+fn lengths_by_surface(design: Design) -> Sheet {
+  spec new_dug = dug(design.new_plan)
+  spec old_dug = dug(design.old_plan)
+  claim result.rows.size == design.rates.size + 1
+  claim every row, rate in design.rates {
+    result.cell(row, "Surface") == rate.surface.bytes
+      and shows(result.cell(row, "Rupees/m"), rate.per_metre.units)
+      and shows_totals(
+        result,
+        row,
+        of_surface(new_dug, rate.surface),
+        of_surface(old_dug, rate.surface),
+      )
   }
 
-  label: List<Text> = ["Total", ""]
-  rows.push(label + cells(totals.in_all(design.new_plan)) + cells(totals.in_all(design.old_plan)))
-  section(
-    "Lengths by surface",
-    ["Surface", "Rupees/m", "Metres", "Rupees", "Old metres", "Old rupees"],
-    rows,
-    [:left, :right, :right, :right, :right, :right],
+  claim result.cell(design.rates.size, "Surface") == "Total".bytes
+    and shows_totals(result, design.rates.size, new_dug, old_dug)
+
+  var rows = design.rates.map(
+    rate => totals_row(
+      rate.surface,
+      grouped(rate.per_metre),
+      totals.on_surface(design.new_plan, rate.surface),
+      totals.on_surface(design.old_plan, rate.surface),
+    )
   )
+
+  rows.push(totals_row("Total", "", totals.in_all(design.new_plan), totals.in_all(design.old_plan)))
+  Sheet {
+    title: "Lengths by surface",
+    header: ["Surface", "Rupees/m", "Metres", "Rupees", "Old metres", "Old rupees"],
+    rows,
+    alignments: [:left, :right, :right, :right, :right, :right],
+  }
 }
 
-fn costs(design: Design) -> Text {
+fn costs(design: Design) -> Sheet {
+  claim result.rows.size == 3
+  claim result.cell(0, "Plan") == "Old, house by house".bytes
+    and shows(result.cell(0, "Rupees"), design.old_plan.cost.units)
+  claim result.cell(1, "Plan") == "New, shared trenches".bytes
+    and shows(result.cell(1, "Rupees"), design.new_plan.cost.units)
+  claim result.cell(2, "Plan") == "Saving".bytes
+    and shows(result.cell(2, "Rupees"), design.old_plan.cost.units - design.new_plan.cost.units)
+
   (old_cost, new_cost) = (design.old_plan.cost, design.new_plan.cost)
-  section(
-    "Costs",
-    ["Plan", "Rupees"],
-    [
+  Sheet {
+    title: "Costs",
+    header: ["Plan", "Rupees"],
+    rows: [
       ["Old, house by house", grouped(old_cost)],
       ["New, shared trenches", grouped(new_cost)],
       ["Saving", grouped(old_cost - new_cost)],
     ],
-    [:left, :right],
-  )
-}
-
-// Groups the digits in thousands, lakhs and crores, as in 1,23,45,678.00.
-fn grouped<D: Decimal>(amount: D) -> Text {
-  require amount.units >= 0
-
-  var text = amount.text(), at = text.size - "000.00".size
-  while at > 0 {
-    text.insert(at, ",")
-    at -= 2
+    alignments: [:left, :right],
   }
-
-  text
 }

@@ -1,12 +1,6 @@
 import ./helpers { random_town, sketch }
-import ./old_module { OldModule, Rupees }
+import ./old_module { OldModule }
 import ./survey { Applicant, Survey }
-
-expect grouped<Rupees>(0) == "0.00"
-  and grouped<Rupees>(999.99) == "999.99"
-  and grouped<Rupees>(1000) == "1,000.00"
-
-expect grouped<Rupees>(99_999.5) == "99,999.50" and grouped<Rupees>(12_345_678) == "1,23,45,678.00"
 
 fn report_on(survey: Survey) -> Text { write(Design.of(survey)) }
 
