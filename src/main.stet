@@ -31,6 +31,10 @@ fn read(file: cli.File) -> Text {
 }
 
 fn run(options: Options) {
+  claim if succeeds {
+    any report.write(_) returned text { io.printed() == text.bytes }
+  }
+
   (streets_csv, applicants_csv) = (read(options.streets), read(options.applicants))
   survey = input.read_survey(streets_csv, applicants_csv) catch e {
     file = if e.file is :streets { options.streets } else { options.applicants }

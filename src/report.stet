@@ -7,6 +7,11 @@ import ./survey { Segment }
 import ./totals { Total, centimetres, dug, of_surface, paise }
 
 pub fn write(design: Design) -> Text {
+  claim result.contains(trenches(design.new_plan).text())
+  claim result.contains(unconnected(design.new_plan).text())
+  claim result.contains(lengths_by_surface(design).text())
+  claim result.contains(costs(design).text())
+
   plan = design.new_plan
   applicant_count = plan.survey.applicants.size
   heading = """

@@ -38,8 +38,9 @@ pub type Survey {
   claim every applicant in @applicants { applicant.junction < @junctions.size }
   claim @on_main.size == @junctions.size
   claim every junction in 0..@junctions.size {
-    @on_main[junction]
-      == any segment in @segments { segment.status is :main and segment.touches(junction) }
+    @on_main[junction] == any segment in @segments {
+      segment.status is :main and (segment.from == junction or segment.to == junction)
+    }
   }
 
 pub fn Survey.new(

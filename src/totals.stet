@@ -1,5 +1,5 @@
 // Adds up a plan's metres and rupees, by surface and in all.
-import ./design { is_priced_by }
+import ./design { Design, is_priced_by }
 import ./old_module { Metres, Rate, Rupees }
 import ./plan { Plan }
 import ./survey { Segment }
@@ -53,8 +53,28 @@ fn add_up(plan: Plan, is_chosen: fn(Segment) -> Bool) -> Total {
   total
 }
 
-// With a row for each rate, no segment is left out of the rows or is in two of them.
-pub proof fn surfaces_add_up(rates: [Rate], segments: [Segment]) {
+// The report's rows, one for each rate, add up to its total. Each row, and each segment in it,
+// costs its length at that rate.
+pub proof fn both_plans_add_up(design: Design, plan: Plan, rate: Rate) {
+  require identical(plan, design.new_plan) or identical(plan, design.old_plan)
+  require design.rates.has(rate)
+
+  spec all = dug(plan)
+  spec row = of_surface(all, rate.surface)
+  claim design.rates.sum(each => centimetres(of_surface(all, each.surface))) == centimetres(all)
+  claim design.rates.sum(each => paise(of_surface(all, each.surface))) == plan.cost.units
+  claim 100 * paise(row) == centimetres(row) * rate.per_metre.units
+  claim every segment in row {
+    100 * segment.price.units == segment.length.units * rate.per_metre.units
+  }
+
+  surfaces_add_up(design.rates, all)
+  surface_costs_its_length_at_its_rate(design.rates, all, rate)
+}
+
+// The rest are the lemmas that it uses.
+
+proof fn surfaces_add_up(rates: [Rate], segments: [Segment]) {
   require every segment in segments { is_priced_by(rates, segment) }
   claim rates.sum(rate => centimetres(of_surface(segments, rate.surface))) == centimetres(segments)
   claim rates.sum(rate => paise(of_surface(segments, rate.surface))) == paise(segments)
@@ -66,7 +86,7 @@ pub proof fn surfaces_add_up(rates: [Rate], segments: [Segment]) {
   }
 }
 
-pub proof fn surface_costs_its_length_at_its_rate(rates: [Rate], segments: [Segment], rate: Rate) {
+proof fn surface_costs_its_length_at_its_rate(rates: [Rate], segments: [Segment], rate: Rate) {
   require rates.has(rate), every segment in segments { is_priced_by(rates, segment) }
 
   spec chosen = of_surface(segments, rate.surface)
