@@ -140,3 +140,47 @@ test "the largest plan that can be priced is printed exactly" {
   report = report_on(sketch("M=N 0.01, N-A 204963823041217.22, A-B 0.01", "B"))
   expect report.contains("  20,49,63,82,30,41,217.23  92,23,37,20,36,85,47,753.50  ")
 }
+
+// Spreads from the main along the segments that can be used, until it gets no further.
+fn leads_to_main(survey: Survey, junction: Size, can_use_forbidden: Bool) -> Bool {
+  var reached = Set<Size>()
+  for _ in survey.segments {
+    for segment in survey.segments {
+      if segment.status is :forbidden and not can_use_forbidden { continue }
+      if segment.status is :main or reached.has(segment.from) or reached.has(segment.to) {
+        reached.extend([segment.from, segment.to])
+      }
+    }
+  }
+
+  reached.has(junction)
+}
+
+test "each applicant is printed where they belong, with the right reason" (seed: u64) {
+  survey = random_town(seed, junction_count: 20, segment_count: 22, house_count: 25, longest: 99)
+  report = report_on(survey)
+  var on_main = List<Text>(), cut_off = List<Text>(), on_trenches = List<Text>()
+  for applicant in survey.applicants {
+    at = applicant.junction
+    place = "{applicant.name} {survey.junctions[at]}"
+    streets = survey.segments.filter(segment => segment.from == at or segment.to == at)
+    if streets.any(segment => segment.status is :main) {
+      on_main.push(place)
+    } else if leads_to_main(survey, at, can_use_forbidden: false) {
+      on_trenches.push(place)
+    } else if leads_to_main(survey, at, can_use_forbidden: true) {
+      cut_off.push("{place} every route uses a forbidden street")
+    } else if streets.is_empty() {
+      cut_off.push("{place} no segment has this junction")
+    } else {
+      cut_off.push("{place} its streets don't lead to the main")
+    }
+  }
+
+  expect report.contains("Applicants connected: {on_main.size + on_trenches.size} of 25\n")
+  expect printed_rows(report, "On the existing main").map(row => row.join(" ")) == on_main
+  expect printed_rows(report, "Not connected").map(row => row.join(" ")) == cut_off
+  at_ends =
+    printed_rows(report, "Trenches").flat_map(row => row[7..].map(name => "{name} {row[2]}"))
+  expect at_ends.sorted() == on_trenches.sorted()
+}
