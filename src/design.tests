@@ -58,6 +58,16 @@ test "a surface needs exactly one rate" {
   expect Design.of(survey) fails :wrong_price
 }
 
+test "a trench may start, or cross, where a forbidden street meets it" {
+  survey = sketch("M=N, N#P, N-X 2, Q#X, X#R, X-A 3", "A")
+  expect Design.of(survey).new_plan.cost == 5 * 450
+}
+
+test "the cheaper of two segments between the same junctions is dug, and a loop never is" {
+  survey = sketch("M=N, N-A 9, A-A 1, A-N 4", "A")
+  expect Design.of(survey).new_plan.trenches.map(trench => trench.segment) == [3]
+}
+
 // Few lengths, so that routes often tie.
 test "any town gets plans that pass the checks" (seed: u64, house_count: u8) {
   survey = random_town(seed, junction_count: 60, segment_count: 110, house_count, longest: 3)

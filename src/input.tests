@@ -1,3 +1,5 @@
+import ./old_module { Metres }
+
 const header = "segment,from,to,length_m,surface,status\n"
 const streets = header + "S1,M,N,50,bitumen,main\nS2,N,A,12.5,earth,open\n"
 const nobody = "applicant,junction\n"
@@ -52,6 +54,44 @@ test "a status that's blank or misspelled doesn't open a street" {
   message = row_refusal("S3,A,B,1,earth,{each("", "forbiden")}")
   expect message.starts_with("streets: status: ")
   expect message.ends_with("(open, forbidden, main), on line 4")
+}
+
+test "a segment that's never dug still needs a length and a known surface" {
+  status = each("forbidden", "main")
+  expect row_refusal("S3,A,B,1,marble,{status}").starts_with("streets: marble has no rate")
+  expect row_refusal("S3,A,B,{each("", "0")},earth,{status}").starts_with("streets: length_m: ")
+}
+
+test "names and statuses are case-sensitive" {
+  survey = read_survey(streets + "s2,n,a,1,earth,open", nobody + "Asha,A\nasha,a")
+  expect survey.junctions == ["M", "N", "A", "n", "a"]
+  expect survey.applicants.map(applicant => applicant.junction) == [2, 4]
+  expect row_refusal("S3,A,B,1,earth,Open").starts_with("streets: status: ")
+}
+
+type Place = a | b | c
+data Row { from: Place, to: Place, centimetres: u32, is_paved: Bool, status: Status }
+
+// Every proof starts from the Survey, so it has to say what the files do.
+test "each row becomes the segment or the applicant that it describes" (
+  rows: List<Row>,
+  homes: List<Place>,
+) {
+  lines = List.filled_by(rows.size, at => {
+    row = rows[at]
+    surface = if row.is_paved { "paver" } else { "earth" }
+    "R{at},{row.from.name},{row.to.name},{Metres.units(Int(row.centimetres) + 1)},{surface},{row.status.name}"
+  })
+
+  people = List.filled_by(homes.size, at => "H{at},{homes[at].name}")
+  survey = read_survey(streets + lines.join("\n"), nobody + people.join("\n"))
+  name = survey.junctions
+  expect survey.segments[2..].map(segment => {
+    "{segment.name},{name[segment.from]},{name[segment.to]},{segment.length},{segment.surface},{segment.status.name}"
+  }) == lines
+
+  expect survey.applicants.map(applicant => "{applicant.name},{name[applicant.junction]}") == people
+  expect Set.of(name).size == name.size
 }
 
 test "prices that don't fit in 64 bits are refused, alone or together" {
