@@ -74,6 +74,35 @@ test "rerouting a finished plan again changes nothing" (seed: u64) {
   expect improve(plan).sorted() == plan.trenches.map(trench => trench.segment).sorted()
 }
 
+// The fewest open streets from `start` to each junction, without passing the main.
+fn streets_from(survey: Survey, start: Junction) -> Map<Junction, Int> {
+  var counts = Map.of_pairs([(start, 0)])
+  for count in 0..survey.junctions.size {
+    for segment in survey.segments {
+      for (from, to) in [(segment.from, segment.to), (segment.to, segment.from)] {
+        is_way_on =
+          segment.status is :open and not survey.on_main[from] and counts.get(from) == count
+        if is_way_on and not counts.has(to) { counts[to] = count + 1 }
+      }
+    }
+  }
+
+  counts
+}
+
+test "a branch is grouped with its nearest neighbors, however far off they are" (seed: u64) {
+  survey = random_town(seed, junction_count: 40, segment_count: 65, house_count: 6, longest: 99)
+  layout = Layout.of(survey, Design.of(survey).old_plan.trenches)
+  for start in 0..survey.junctions.size {
+    if not layout.is_branch_head(start) { continue }
+    counts = streets_from(survey, start)
+    to_all = counts.filter_map((at, count) => if layout.is_branch_head(at) { count } else { none })
+    group = nearest_heads(layout, start, 4)
+    expect Set.of(group).size == group.size and group.all(head => layout.is_branch_head(head))
+    expect group.map(head => counts[head]) == to_all.sorted().first_items(4)
+  }
+}
+
 // Takes up the trenches that lead to no house, one at a time.
 fn without_dead_ends(survey: Survey, take dug: List<Segment>) -> List<Segment> {
   while dug.find_where(segment => [segment.from, segment.to].any(end => {
