@@ -17,6 +17,13 @@
 4. No trench ends without serving someone.
 5. A segment is charged exactly once, however many houses share it, at the old module's price.
 6. The new plan never costs more than the old module's.
+7. A segment's price is exactly its length at the rate that's printed for its surface. If the old
+   module's prices and rates disagree, as a minimum charge or rounding would make them, no plan is
+   printed.
+8. The lengths and the costs by surface add up to the totals.
+9. Serves is the number of applicants whose path to the main has that trench.
+10. Rerouting only stops when no branch, alone or with its three nearest neighbors, has a cheaper
+    connection.
 
 ## Other rules
 - A trench covers a whole segment. The service pipe from a junction to a house isn't priced.

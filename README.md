@@ -30,7 +30,7 @@ That prints [example/plan.txt](example/plan.txt). Both inputs are UTF-8 CSV with
 
 It exits with 0 if it printed a plan, even one that can't connect everyone, 1 for a mistake in an
 input, 2 for a wrong command line or a file that can't be read, 3 if the output was lost, and 4 if
-a plan failed its checks, which would be a bug.
+a plan or a price failed its checks, which would be a bug.
 
 A grid of 10,000 segments takes about 2 seconds, 20,000 about 9, and 50,000 about 90.
 
@@ -42,12 +42,38 @@ A grid of 10,000 segments takes about 2 seconds, 20,000 about 9, and 50,000 abou
 - Every trench is on an open street, and on some applicant's path.
 - The cost is the sum of the dug segments' prices, and no segment is in it twice.
 
-It's also checked on every run that the new plan costs no more than the old one, and that the old
-module's own total is right.
+It's also checked on every run that the new plan costs no more than the old one, that the old
+module's own total is right, and that each segment's surface has exactly one rate, and its price is
+its length at that rate (src/design.stet).
 
-**The rest is only tested:** reading the files, the C module and its prices, that the searches find
-plans that pass the checks, and the printed report, with its lengths by surface and its reasons. The
-old module is compared with a plain model, and the rerouting with trying every set of streets in
-small towns. A script checks a large printed plan against its input.
+**The report's figures are proved as far as its cells,** given those checks (src/report.stet,
+src/serves.stet, src/totals.stet, src/sheet.stet). Leaving out the commas in numbers:
+- Each trench of the new plan has one row, with its segment's name, ends, surface, metres and price.
+- Serves is the number of applicants whose path to the main has that trench. So it's never 0, or
+  less than that of a trench that it feeds.
+- Each surface's row has its rate, and the metres and rupees that each plan digs in it. The rows
+  add up to the total, whose rupees are the plan's cost.
+- A trench's rupees, and a surface's, are exactly its metres at the rate that's printed.
+- The costs are the two plans' own, and the saving is their difference.
+- "Not connected" names just the new plan's unconnected applicants.
+
+A run that succeeds is proved to print the report and nothing else. Laying the cells out as text is
+only tested.
+
+**Of the rerouting,** it's only proved that it stops after a pass, with groups of up to four, in
+which no attempt reported a change. It's tested that a pass tries each branch with its nearest
+neighbors and finds their cheapest connection, and that rerouting a finished plan changes nothing.
+
+**The rest is only tested:**
+- Reading the files. Every proof starts from what was read.
+- The C module's rates, and that its plan is the house-by-house one, which is compared with a plain
+  model.
+- That the searches end, and find plans that pass the checks. The rerouting is compared with trying
+  every set of streets in small towns.
+- In the report, where the commas go, the count of those connected, the applicants at a trench's end
+  or on the main, and the junction and the reason of those who aren't connected.
+
+Tests read the printed report back in random towns, and a script checks a large one against its
+input.
 
 The new plan isn't always the cheapest possible. On random grids it costs 8 to 9% less than the old.
