@@ -69,6 +69,18 @@ test "names and statuses are case-sensitive" {
   expect row_refusal("S3,A,B,1,earth,Open").starts_with("streets: status: ")
 }
 
+test "a stray no-break space or line break doesn't cut a street in two" {
+  survey = read_survey(streets + "S3,{each("A\u{a0}", "\"A\n\"")},B,1,earth,open", nobody)
+  expect survey.junctions == ["M", "N", "A", "B"]
+}
+
+// Keyboards differ on whether the ज़ in बाज़ार is one character or two.
+test "an applicant's junction is found, whichever keyboard typed it" {
+  survey =
+    read_survey(streets + "S3,A,बा\u{95b}ार,1,earth,open", nobody + "Asha,बा\u{91c}\u{93c}ार")
+  expect survey.applicants[0].junction == survey.segments[2].to
+}
+
 type Place = a | b | c
 data Row { from: Place, to: Place, centimetres: u32, is_paved: Bool, status: Status }
 
