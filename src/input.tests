@@ -1,3 +1,5 @@
+import random
+import unicode
 import ./old_module { Metres }
 
 const header = "segment,from,to,length_m,surface,status\n"
@@ -79,6 +81,73 @@ test "an applicant's junction is found, whichever keyboard typed it" {
   survey =
     read_survey(streets + "S3,A,बा\u{95b}ार,1,earth,open", nobody + "Asha,बा\u{91c}\u{93c}ार")
   expect survey.applicants[0].junction == survey.segments[2].to
+}
+
+// A reader can tell any two of these apart.
+const places = [
+  "Well",
+  "well",
+  "Old Well",
+  "OldWell",
+  "Café",
+  "Cafe",
+  "बाजार",
+  "बा\u{95b}ार",
+  "बड\u{93c}ा चौक",
+  "க\u{bcb}யில்",
+  "ব\u{9cc}বাজার",
+]
+
+fn any_char_with(property: Str, edit rng: random.Rng) -> Char {
+  ranges = unicode.property_ranges(property) else panic("Unicode has that property")
+  at = 2 * rng.below(ranges.size / 2)
+  (first, last) = (ranges[at], ranges[at + 1])
+  Char.of(u32(first + rng.below(last - first + 1))) else panic("it's a character")
+}
+
+// A cell with the name in other bytes, which a spreadsheet would show as the same words.
+fn retyped(name: Str, edit rng: random.Rng) -> Text {
+  letters = if rng.below(2) == 0 { unicode.nfd(name) } else { unicode.nfc(name) }
+  var cell = ""
+  for char in " {letters} ".chars {
+    if rng.below(8) == 0 {
+      cell.push_char(any_char_with("Default_Ignorable_Code_Point", edit rng))
+    }
+
+    if char != ' ' {
+      cell.push_char(char)
+      continue
+    }
+
+    for _ in 0..=rng.below(2) { cell.push_char(any_char_with("White_Space", edit rng)) }
+  }
+
+  "\"{cell}\""
+}
+
+test "two names are one just when they read the same, wherever they're used" (seed: u64) {
+  var rng = random.new(seed)
+  for first in places {
+    for second in places {
+      (a, b) = (retyped(first, edit rng), retyped(second, edit rng))
+      survey = read_survey(header + "S1,{a},{b},1,earth,main", nobody + "Asha,{b}")
+      street = survey.segments[0]
+      expect (street.from == street.to) == (first == second)
+      expect survey.applicants[0].junction == street.to
+
+      as_segments = row_refusal("{a},A,B,1,earth,open\n{b},B,C,1,earth,open")
+      as_applicants = refusal(streets, nobody + "{a},A\n{b},A")
+      for answer in [as_segments, as_applicants] {
+        expect if first == second { answer.contains("listed twice") } else { answer == "accepted" }
+      }
+    }
+  }
+}
+
+test "a name with nothing to see is blank" (seed: u64) {
+  var rng = random.new(seed)
+  expect row_refusal("S3,A,{retyped("", edit rng)},1,earth,open")
+    == "streets: to: can't be blank, on line 4"
 }
 
 type Place = a | b | c
