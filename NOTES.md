@@ -33,6 +33,9 @@
 - Every segment needs a length and a known surface, even if it's forbidden or on the main.
 - Columns may come in any order, and others are ignored. Spaces around a cell are dropped.
 - Names and statuses are case-sensitive. Headers and surfaces aren't.
+- Two names are the same if they differ only in the kind or number of spaces between their words, in
+  invisible characters, or in whether a letter and its mark are one character or two, as ज़ can be.
+  A junction is printed as it was first written.
 - Two segments may join the same junctions. One that ends where it starts is never dug.
 - The only limit on size is that all the segments' prices, in paise, add up to a 64-bit number.
 - A branch is only rerouted if that's strictly cheaper. The same files always give the same plan, but

@@ -7,7 +7,20 @@ import ./survey { Applicant, Junction, Segment, Status, Survey }
 pub type File = streets | applicants
 pub data BadInput { file: File, message: Text }
 
-type Name = Text where not it.is_empty(), "can't be blank"
+type Name = Text where key_of(it) != "", "can't be blank"
+
+// What names are compared by. It leaves out what a reader can't see: the kind and number of spaces,
+// invisible characters, and whether a letter and its mark were typed as one character or two.
+type NameKey = distinct Text
+
+fn key_of(name: Str) -> NameKey {
+  var visible = ""
+  for char in name.chars {
+    if not unicode.is_default_ignorable(char) { visible.push_char(char) }
+  }
+
+  NameKey(unicode.nfd(unicode.words(visible).join(" ")))
+}
 
 data StreetRow {
   segment: Name,
@@ -37,15 +50,17 @@ pub fn read_survey(streets_csv: Str, applicants_csv: Str) -> Survey {
     fail BadInput { file: :applicants, message: "{e}" }
   }
 
-  Survey.new(junctions.numbers.keys(), segments, applicants)
+  Survey.new(junctions.names, segments, applicants)
 }
 
-// Numbers the junctions in the order that they're first named.
-type Junctions { numbers: Map<Text, Junction> = Map() }
+// Numbers the junctions in the order that they're first named, and keeps that spelling.
+type Junctions { numbers: Map<NameKey, Junction> = Map(), names: List<Text> = [] }
 
 fn Junctions.number(edit self, name: Str) -> Junction {
-  next = @numbers.size
-  @numbers.get_or_insert(name, next)
+  next = @names.size
+  number = @numbers.get_or_insert(key_of(name), next)
+  if number == next { @names.push(unicode.trim(name)) }
+  number
 }
 
 data BadRow { line: Size, problem: Text }
@@ -70,12 +85,12 @@ fn open_rows<Row: csv.Csv>(text: Str) -> csv.Reader {
 }
 
 fn read_segments(text: Str, edit junctions: Junctions) -> List<Segment> {
-  var rows = open_rows<StreetRow>(text), segments = List<Segment>(), names = Set<Text>()
+  var rows = open_rows<StreetRow>(text), segments = List<Segment>(), names = Set<NameKey>()
   var total_paise = 0
   while rows.next() {
     row = rows.decode<StreetRow>(trimmed)
     line = rows.line
-    if not names.add(row.segment) {
+    if not names.add(key_of(row.segment)) {
       fail BadRow { line, problem: "segment {row.segment} is listed twice" }
     }
 
@@ -87,7 +102,7 @@ fn read_segments(text: Str, edit junctions: Junctions) -> List<Segment> {
     total_paise += price.units
 
     segments.push(Segment {
-      name: row.segment,
+      name: unicode.trim(row.segment),
       from: junctions.number(row.from),
       to: junctions.number(row.to),
       length: row.length_m,
@@ -118,14 +133,17 @@ fn too_costly(line: Size) -> BadRow {
 
 // An applicant may name a junction that no street has. It's then one that can't be reached.
 fn read_applicants(text: Str, edit junctions: Junctions) -> List<Applicant> {
-  var rows = open_rows<ApplicantRow>(text), applicants = List<Applicant>(), names = Set<Text>()
+  var rows = open_rows<ApplicantRow>(text), applicants = List<Applicant>(), names = Set<NameKey>()
   while rows.next() {
     row = rows.decode<ApplicantRow>(trimmed)
-    if not names.add(row.applicant) {
+    if not names.add(key_of(row.applicant)) {
       fail BadRow { line: rows.line, problem: "applicant {row.applicant} is listed twice" }
     }
 
-    applicants.push(Applicant { name: row.applicant, junction: junctions.number(row.junction) })
+    applicants.push(Applicant {
+      name: unicode.trim(row.applicant),
+      junction: junctions.number(row.junction),
+    })
   }
 
   applicants

@@ -144,6 +144,16 @@ test "two names are one just when they read the same, wherever they're used" (se
   }
 }
 
+// The joiner changes how Marathi's र् is drawn.
+test "a name is kept as it was first written, without the spaces around it" {
+  name = "सुर्\u{200d}या बा\u{95b}ार"
+  cell = "\"\u{a0}{name}\n\""
+  survey =
+    read_survey(header + "{cell},{cell},{unicode.nfd(name)},1,earth,main", nobody + "{cell},{name}")
+  expect survey.junctions == [name]
+  expect survey.segments[0].name == name and survey.applicants[0].name == name
+}
+
 test "a name with nothing to see is blank" (seed: u64) {
   var rng = random.new(seed)
   expect row_refusal("S3,A,{retyped("", edit rng)},1,earth,open")
