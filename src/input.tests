@@ -32,6 +32,11 @@ test "a spreadsheet's export is read" {
   expect survey.applicants == [Applicant { name: "Asha", junction: 0 }]
 }
 
+test "two phone columns don't stop the applicants being read" {
+  survey = read_survey(streets, "applicant,Phone,junction,Phone\nAsha,98450,A,98451")
+  expect survey.applicants == [Applicant { name: "Asha", junction: 2 }]
+}
+
 fn refusal(streets_csv: Str, applicants_csv: Str) -> Text {
   _ = read_survey(streets_csv, applicants_csv) catch e { return "{e.file.name}: {e.message}" }
   "accepted"
