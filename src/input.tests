@@ -1,3 +1,4 @@
+import csv
 import random
 import unicode
 import ./old_module { Metres }
@@ -207,6 +208,38 @@ test "a file without its columns is refused, even if it has no rows" {
   expect refusal(nobody, streets) == "streets: no column is named segment, on line 1"
   expect refusal(streets, each("", "Asha,A"))
     == "applicants: no column is named applicant, on line 1"
+}
+
+const other_cells = ["", " ", "Phone", " phone", "2", "2 Phone", "\"Ward,\nold\"", "\"2\"\" pipe\""]
+
+// Puts the same columns among each row's, with any headings and any cells.
+fn with_other_columns(text: Str, edit rng: random.Rng) -> Text {
+  var rows = csv.rows(text, ',')
+  for _ in 0..rng.below(6) {
+    at = rng.below(rows[0].size + 1)
+    for edit row in rows { row.insert(at, other_cells[rng.below(other_cells.size)]) }
+  }
+
+  rows.map(row => row.join(",")).join("\n")
+}
+
+test "other columns change nothing, whatever they're called and wherever they are" (seed: u64) {
+  var rng = random.new(seed)
+  applicants = nobody + "Asha,A\nRavi,Z\n"
+  expect read_survey(
+    with_other_columns(streets, edit rng),
+    with_other_columns(applicants, edit rng),
+  ) == read_survey(streets, applicants)
+}
+
+test "a column that's used can't be there twice" {
+  expect refusal(streets, "applicant,junction,{each("junction", " Junction")}\nAsha,A,N")
+    == "applicants: two columns have the same name, on line 1"
+}
+
+test "a mistake is reported on its own line, below a heading that takes two" {
+  expect refusal(streets, "applicant,junction,\"Phone\n(home)\"\nAsha,,98450")
+    == "applicants: junction: can't be blank, on line 3"
 }
 
 test "nobody applies twice" {
