@@ -31,7 +31,8 @@
 - An applicant whose junction no segment has is listed as unconnected, and doesn't stop the run.
 - Streets with no `main` segment are refused.
 - Every segment needs a length and a known surface, even if it's forbidden or on the main.
-- Columns may come in any order, and others are ignored. Spaces around a cell are dropped.
+- Columns may come in any order, and others are ignored, even if their headings repeat.
+- Spaces around a cell are dropped.
 - Names and statuses are case-sensitive. Headers and surfaces aren't.
 - Two names are the same if they differ only in the kind or number of spaces between their words, in
   invisible characters, or in whether a letter and its mark are one character or two, as ज़ can be.

@@ -71,21 +71,31 @@ BadRow is Shown {
 
 const trimmed = csv.RecordOptions { trim_cells: true }
 
-// The header is checked here, or a file with no rows could be anything.
-fn open_rows<Row: csv.Csv>(text: Str) -> csv.Reader {
-  var rows = csv.named_reader(text, ',')
-  rows.rename_columns(name => unicode.trim(name).lower_ascii())
-  for column in csv.column_names<Row>() {
-    if not rows.names.has(column) {
-      fail BadRow { line: 1, problem: "no column is named {column}" }
+// Rewrites the header for the CSV reader, which needs the used headings spelled exactly, and the
+// others all different. It's checked here too, or a file with no rows could be anything.
+fn with_exact_header<Row: csv.Csv>(text: Str) -> Text {
+  var header = csv.reader(text, ',')
+  _ = header.next()
+  used = csv.column_names<Row>()
+  headings = header.row.map(heading => unicode.trim(heading).lower_ascii())
+  for column in used {
+    if not headings.has(column) {
+      fail BadRow { line: header.line, problem: "no column is named {column}" }
     }
   }
 
-  rows
+  var changes = List<csv.Change>()
+  for at, heading in headings {
+    exact = if used.has(heading) { heading } else { "{at} {header.row[at]}" }
+    changes.push(:set(header.row_number, at, exact))
+  }
+
+  csv.with_changes(text, csv.Writer.for_programs(','), changes)
 }
 
 fn read_segments(text: Str, edit junctions: Junctions) -> List<Segment> {
-  var rows = open_rows<StreetRow>(text), segments = List<Segment>(), names = Set<NameKey>()
+  exact = with_exact_header<StreetRow>(text)
+  var rows = csv.named_reader(exact, ','), segments = List<Segment>(), names = Set<NameKey>()
   var total_paise = 0
   while rows.next() {
     row = rows.decode<StreetRow>(trimmed)
@@ -133,7 +143,8 @@ fn too_costly(line: Size) -> BadRow {
 
 // An applicant may name a junction that no street has. It's then one that can't be reached.
 fn read_applicants(text: Str, edit junctions: Junctions) -> List<Applicant> {
-  var rows = open_rows<ApplicantRow>(text), applicants = List<Applicant>(), names = Set<NameKey>()
+  exact = with_exact_header<ApplicantRow>(text)
+  var rows = csv.named_reader(exact, ','), applicants = List<Applicant>(), names = Set<NameKey>()
   while rows.next() {
     row = rows.decode<ApplicantRow>(trimmed)
     if not names.add(key_of(row.applicant)) {
