@@ -33,6 +33,11 @@ test "a spreadsheet's export is read" {
   expect survey.applicants == [Applicant { name: "Asha", junction: 0 }]
 }
 
+test "a space before a quoted cell, or a no-break space after a length, is dropped" {
+  row = each("S3, A, \"Lane 1, east\", 2, earth, open", "S3,A,\"Lane 1, east\",2\u{a0},earth,open")
+  expect read_survey(streets + row, nobody).junctions == ["M", "N", "A", "Lane 1, east"]
+}
+
 test "two phone columns don't stop the applicants being read" {
   survey = read_survey(streets, "applicant,Phone,junction,Phone\nAsha,98450,A,98451")
   expect survey.applicants == [Applicant { name: "Asha", junction: 2 }]
