@@ -237,6 +237,43 @@ test "other columns change nothing, whatever they're called and wherever they ar
   ) == read_survey(streets, applicants)
 }
 
+// Quotes some of the cells, and puts spaces of any kind around them all.
+fn padded(text: Str, edit rng: random.Rng) -> Text {
+  var spaced = ""
+  for row in csv.rows(text, ',') {
+    cells = row.map(cell => {
+      quote = if cell.contains(",") or rng.below(2) == 0 { "\"" } else { "" }
+      "{any_spaces(edit rng)}{quote}{cell}{quote}{any_spaces(edit rng)}"
+    })
+
+    spaced.add(cells.join(",") + if rng.below(2) == 0 { "\n" } else { "\r\n" })
+  }
+
+  if rng.below(2) == 0 { "\u{feff}{spaced}" } else { spaced }
+}
+
+fn any_spaces(edit rng: random.Rng) -> Text {
+  var spaces = ""
+  for _ in 0..rng.below(3) {
+    spaces.push_char(if rng.below(4) == 0 { '\t' } else { any_char_with("Zs", edit rng) })
+  }
+
+  spaces
+}
+
+test "spaces around any cell change nothing" (seed: u64) {
+  var rng = random.new(seed)
+  applicants = nobody + "\"Rao, K\",A\nRavi,Z\n"
+  expect read_survey(padded(streets, edit rng), padded(applicants, edit rng))
+    == read_survey(streets, applicants)
+}
+
+// If the first mark opened a quoted cell, the second would close it, and Khan would be lost.
+test "ditto marks after a space are refused" {
+  expect refusal(streets, nobody + "Asha, A\nRavi, \"\nKhan, \"\n")
+    .starts_with("applicants: an unquoted cell contains a quote, on line 3")
+}
+
 test "a column that's used can't be there twice" {
   expect refusal(streets, "applicant,junction,{each("junction", " Junction")}\nAsha,A,N")
     == "applicants: two columns have the same name, on line 1"
