@@ -32,7 +32,8 @@
 - Streets with no `main` segment are refused.
 - Every segment needs a length and a known surface, even if it's forbidden or on the main.
 - Columns may come in any order, and others are ignored, even if their headings repeat.
-- Spaces around a cell are dropped.
+- Spaces around a cell are dropped, including no-break ones. A row with a line break inside a cell
+  is refused if it has spaces outside a cell's quotes.
 - Names and statuses are case-sensitive. Headers and surfaces aren't.
 - Two names are the same if they differ only in the kind or number of spaces between their words, in
   invisible characters, or in whether a letter and its mark are one character or two, as ज़ can be.

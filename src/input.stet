@@ -71,6 +71,32 @@ BadRow is Shown {
 
 const trimmed = csv.RecordOptions { trim_cells: true }
 
+// Turns a file as people write it into one that the CSV reader takes, with the same line numbers.
+fn tidied<Row: csv.Csv>(text: Str) -> Text { with_exact_header<Row>(with_trimmable_spaces(text)) }
+
+// The CSV reader only trims ASCII spaces, and refuses any outside a cell's quotes.
+fn with_trimmable_spaces(text: Str) -> Text {
+  var plain = ""
+  for char in text.chars {
+    plain.push_char(if char.is_space() and char.utf8_size() > 1 { ' ' } else { char })
+  }
+
+  // Only a row that's all on one line is mended, so a stray quote can't swallow the rows below it.
+  var mended = "", is_in_quotes = false
+  for line in plain.split('\n') {
+    has_odd_quotes = line.count("\"") % 2 == 1
+    if is_in_quotes or has_odd_quotes {
+      mended.add("{line}\n")
+    } else {
+      mended.add(csv.repair("{line}\n", ',', csv.Leniency { trim_around_quotes: true }))
+    }
+
+    if has_odd_quotes { is_in_quotes = not is_in_quotes }
+  }
+
+  mended
+}
+
 // Rewrites the header for the CSV reader, which needs the used headings spelled exactly, and the
 // others all different. It's checked here too, or a file with no rows could be anything.
 fn with_exact_header<Row: csv.Csv>(text: Str) -> Text {
@@ -94,8 +120,8 @@ fn with_exact_header<Row: csv.Csv>(text: Str) -> Text {
 }
 
 fn read_segments(text: Str, edit junctions: Junctions) -> List<Segment> {
-  exact = with_exact_header<StreetRow>(text)
-  var rows = csv.named_reader(exact, ','), segments = List<Segment>(), names = Set<NameKey>()
+  tidy = tidied<StreetRow>(text)
+  var rows = csv.named_reader(tidy, ','), segments = List<Segment>(), names = Set<NameKey>()
   var total_paise = 0
   while rows.next() {
     row = rows.decode<StreetRow>(trimmed)
@@ -143,8 +169,8 @@ fn too_costly(line: Size) -> BadRow {
 
 // An applicant may name a junction that no street has. It's then one that can't be reached.
 fn read_applicants(text: Str, edit junctions: Junctions) -> List<Applicant> {
-  exact = with_exact_header<ApplicantRow>(text)
-  var rows = csv.named_reader(exact, ','), applicants = List<Applicant>(), names = Set<NameKey>()
+  tidy = tidied<ApplicantRow>(text)
+  var rows = csv.named_reader(tidy, ','), applicants = List<Applicant>(), names = Set<NameKey>()
   while rows.next() {
     row = rows.decode<ApplicantRow>(trimmed)
     if not names.add(key_of(row.applicant)) {
