@@ -3,12 +3,22 @@
 ## Open questions
 - **What are the real rates?** The spec gives neither the old module nor its prices, so the five
   surfaces and their rates in legacy/mainext.c are placeholders. Put in the team's own before
-  quoting a cost.
+  quoting a cost. If they round, or have a minimum charge, rule 7 has to change first.
 - **Least road, or least money?** The spec asks for both "as little road as possible" and "a cheaper
   shared connection". The plan goes by cost, so it may dig more metres of earth to spare concrete.
 - **Where can the existing main be tapped?** We assume at either end of any of its segments, at no
   charge, even where a forbidden street meets it. A trench may also cross a forbidden street at a
   junction, since it doesn't run along it.
+- **Should likely typing mistakes be refused?** Today these get a plan, with no warning:
+  - `Well` in one street and `well` in the next are two junctions, so the plan may go a long way round.
+  - A street that's listed under two names, once `open` and once `forbidden`, can be dug.
+  - Two ditto marks (`"`) typed straight after commas are CSV's quotes, so the rows between them
+    become one cell, and those applicants go missing. A spreadsheet's export doesn't do this.
+- **Should a row of empty cells be skipped?** Spreadsheets can export them. They're refused today.
+- **Is a nearly cheapest plan enough?** Of some 4,600 random towns with up to seven houses, six missed
+  the cheapest, the worst by 14%. An exact search would only be practical for about a dozen houses.
+- **Will it be run on a whole city?** The time grows with about the square of the size (README.md).
+  We assume a neighborhood, of a few thousand segments.
 
 ## Rules that must always hold
 1. Every applicant who can be reached has exactly one path to the existing main.
@@ -23,7 +33,7 @@
 8. The lengths and the costs by surface add up to the totals.
 9. Serves is the number of applicants whose path to the main has that trench.
 10. Rerouting only stops when no branch, alone or with its three nearest neighbors, has a cheaper
-    connection.
+    connection. The nearest are those that are the fewest open segments away.
 
 ## Other rules
 - A trench covers a whole segment. The service pipe from a junction to a house isn't priced.

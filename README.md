@@ -32,7 +32,8 @@ It exits with 0 if it printed a plan, even one that can't connect everyone, 1 fo
 input, 2 for a wrong command line or a file that can't be read, 3 if the output was lost, and 4 if
 a plan or a price failed its checks, which would be a bug.
 
-A grid of 10,000 segments takes about 2 seconds, 20,000 about 9, and 50,000 about 90.
+A grid of 2,000 segments takes under a second, 10,000 about 5, 20,000 about 15, and 50,000 about 90.
+A long, narrow area that's fed from one end can take four times as long.
 
 ## What's checked, proved and tested
 **Both plans are checked on every run,** and nothing is printed if one fails. It's proved
@@ -57,15 +58,17 @@ src/serves.stet, src/totals.stet, src/sheet.stet). Leaving out the commas in num
 - The costs are the two plans' own, and the saving is their difference.
 - "Not connected" names just the new plan's unconnected applicants.
 
-A run that succeeds is proved to print the report and nothing else. Laying the cells out as text is
-only tested.
+It's only tested that the report is of the two files that were named, that its cells are laid out
+rightly as text, and that nothing else is printed.
 
 **Of the rerouting,** it's only proved that it stops after a pass, with groups of up to four, in
-which no attempt reported a change. It's tested that a pass tries each branch with its nearest
-neighbors and finds their cheapest connection, and that rerouting a finished plan changes nothing.
+which no attempt reported a change. A pass that tried nothing would meet that, so no saving is
+proved. It's tested that a pass tries each branch with its nearest neighbors and finds their
+cheapest connection, and that rerouting a finished plan changes nothing.
 
 **The rest is only tested:**
-- Reading the files. Every proof starts from what was read.
+- Reading the files, including which names are the same junction. Every proof starts from what was
+  read.
 - The C module's rates, and that its plan is the house-by-house one, which is compared with a plain
   model.
 - That the searches end, and find plans that pass the checks. The rerouting is compared with trying
@@ -76,4 +79,5 @@ neighbors and finds their cheapest connection, and that rerouting a finished pla
 Tests read the printed report back in random towns, and a script checks a large one against its
 input.
 
-The new plan isn't always the cheapest possible. On random grids it costs 8 to 9% less than the old.
+The new plan isn't always the cheapest possible, even for five houses. On large random grids it
+costs 5 to 16% less than the old.
