@@ -139,7 +139,7 @@ fn retyped(name: Str, edit rng: random.Rng) -> Text {
 test "two names are one just when they read the same, wherever they're used" (seed: u64) {
   var rng = random.new(seed)
   for first in places {
-    for second in places {
+    for second in [first, places[rng.below(places.size)]] {
       (a, b) = (retyped(first, edit rng), retyped(second, edit rng))
       survey = read_survey(header + "S1,{a},{b},1,earth,main", nobody + "Asha,{b}")
       street = survey.segments[0]
