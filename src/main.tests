@@ -57,3 +57,69 @@ test "nothing is printed if the prices and the rates disagree" {
     "trenches: a bug spoiled the plan: a segment's price isn't its length at the one rate for its surface",
   ]
 }
+
+fn run_on(streets_csv: Str, applicants_csv: Str) -> u8 {
+  Fs.files["streets.csv"] = streets_csv.bytes
+  Fs.files["applicants.csv"] = applicants_csv.bytes
+  Env.arguments = ["streets.csv", "applicants.csv"]
+  main()
+}
+
+const lane = """
+  segment,from,to,length_m,surface,status
+  M,A,B,10,earth,main
+  L1,B,C,10,earth,open
+  L2,C,D,10,earth,open
+
+  """
+
+const ditto = "a ditto mark (\") has to be written out in full"
+
+test "ditto marks among the applicants are refused" {
+  noted = "applicant,junction,note\nRao,C,corner plot\nShah,C,\"\nIyer,D,\"\nDas,C,rented\n"
+  expect run_on(lane, noted) == 1 and Stdout.out == ""
+  expect Log.lines == ["trenches: applicants.csv: {ditto}, on line 3"]
+}
+
+test "ditto marks among the streets are refused" {
+  with_wards = """
+    segment,ward,from,to,length_m,surface,status
+    M,7,A,B,10,earth,main
+    L1,",B,C,10,earth,open
+    L2,",C,D,10,earth,open
+    L3,7,A,D,500,concrete,open
+
+    """
+  expect run_on(with_wards, "applicant,junction\nRao,D\n") == 1 and Stdout.out == ""
+  expect Log.lines == ["trenches: streets.csv: {ditto}, on line 3"]
+}
+
+test "an address may span lines, or begin with a comma" {
+  addressed = "applicant,address,junction\nRao,\"12, Tank Rd,\nPune\n\",C\nDas,\", rear\",D\n"
+  expect run_on(lane, addressed) == 0
+  expect Stdout.out == """
+    Preliminary trench plan. Pipe sizes are left to the engineers.
+    Applicants connected: 2 of 2
+
+    Trenches, outward from the main
+    Segment  From      To  Surface  Metres    Rupees  Serves  Applicants at its end
+    L1       B (main)  C   earth     10.00  4,500.00       2  Rao
+    L2       C         D   earth     10.00  4,500.00       1  Das
+
+    Lengths by surface
+    Surface   Rupees/m  Metres    Rupees  Old metres  Old rupees
+    earth       450.00   20.00  9,000.00       20.00    9,000.00
+    gravel      800.00    0.00      0.00        0.00        0.00
+    paver     1,500.00    0.00      0.00        0.00        0.00
+    bitumen   2,600.00    0.00      0.00        0.00        0.00
+    concrete  4,200.00    0.00      0.00        0.00        0.00
+    Total                20.00  9,000.00       20.00    9,000.00
+
+    Costs
+    Plan                    Rupees
+    Old, house by house   9,000.00
+    New, shared trenches  9,000.00
+    Saving                    0.00
+
+    """
+}
