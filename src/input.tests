@@ -215,17 +215,37 @@ test "a file without its columns is refused, even if it has no rows" {
     == "applicants: no column is named applicant, on line 1"
 }
 
-const other_cells = ["", " ", "Phone", " phone", "2", "2 Phone", "\"Ward,\nold\"", "\"2\"\" pipe\""]
+const other_cells = [
+  "",
+  " ",
+  "Phone",
+  " phone",
+  "2",
+  "2 Phone",
+  "\"Ward,\nold\"",
+  "\"2\"\" pipe\"",
+
+  // Each of these has a quote before a comma or a line's end, but no ditto mark.
+  "\"\"",
+  "\",\"",
+  "\" , rear\"",
+  "\"Tank Rd,\nPune,\n\"",
+  "\"\"\",\n\"\"\nPune\"",
+]
 
 // Puts the same columns among each row's, with any headings and any cells.
-fn with_other_columns(text: Str, edit rng: random.Rng) -> Text {
+fn rows_with_other_columns(text: Str, edit rng: random.Rng) -> List<List<Text>> {
   var rows = csv.rows(text, ',')
   for _ in 0..rng.below(6) {
     at = rng.below(rows[0].size + 1)
     for edit row in rows { row.insert(at, other_cells[rng.below(other_cells.size)]) }
   }
 
-  rows.map(row => row.join(",")).join("\n")
+  rows
+}
+
+fn with_other_columns(text: Str, edit rng: random.Rng) -> Text {
+  rows_with_other_columns(text, edit rng).map(row => row.join(",")).join("\n")
 }
 
 test "other columns change nothing, whatever they're called and wherever they are" (seed: u64) {
@@ -272,6 +292,60 @@ test "spaces around any cell change nothing" (seed: u64) {
 test "ditto marks after a space are refused" {
   expect refusal(streets, nobody + "Asha, A\nRavi, \"\nKhan, \"\n")
     .starts_with("applicants: an unquoted cell contains a quote, on line 3")
+}
+
+const more_streets = streets + "S3,A,B,1,earth,open\nS4,B,C,1,earth,open\nS5,C,M,1,earth,open\n"
+const five_applicants = nobody + "Rao,A\nShah,B\nIyer,C\nDas,C\nKhan,Z\n"
+
+test "a file is refused at its first ditto mark, in any row and any column" (seed: u64) {
+  var rng = random.new(seed)
+  for file in File.all {
+    var rows = rows_with_other_columns(
+      if file is :streets { more_streets } else { five_applicants },
+      edit rng,
+    )
+    ending = if rng.below(2) == 0 { "\n" } else { "\r\n" }
+    first = rng.below(rows.size)
+    var line = 0
+    for number, edit row in rows {
+      if number < first or (number > first and rng.below(2) == 0) { continue }
+      at = rng.below(row.size)
+      row[at] = "{any_spaces(edit rng)}\"{any_spaces(edit rng)}"
+      for edit later in row[at + 1..] { later = later.replace("\"", "\"\"") }  // None closes it.
+      if number == first { line = 1 + row[..at].sum(cell => cell.count("\n")) }
+    }
+
+    line += rows[..first].sum(row => 1 + row.join(",").count("\n"))
+    (start, end) = (["", "\u{feff}"][rng.below(2)], ["", ending][rng.below(2)])
+    text = start + rows.map(row => row.join(",")).join(ending) + end
+    answer = if file is :streets { refusal(text, nobody) } else { refusal(streets, text) }
+    expect answer == "{file.name}: a ditto mark (\") has to be written out in full, on line {line}"
+  }
+}
+
+// Types a few ditto marks down one or two columns, whatever else is in those rows.
+fn with_ditto_marks(text: Str, edit rng: random.Rng) -> Text {
+  var rows = rows_with_other_columns(text, edit rng)
+  for _ in 0..rng.below(3) {
+    (at, first) = (rng.below(rows[0].size), rng.below(rows.size))
+    for edit row in rows[first..first + rng.below(rows.size - first + 1)] { row[at] = "\"" }
+  }
+
+  rows.map(row => row.join(",")).join("\n")
+}
+
+test "ditto marks never make a street or an applicant vanish" (seed: u64) {
+  var rng = random.new(seed)
+  for _ in 0..10 {
+    survey = read_survey(
+      with_ditto_marks(more_streets, edit rng),
+      with_ditto_marks(five_applicants, edit rng),
+    ) catch _ {
+      continue
+    }
+
+    expect survey.segments.size == 5 and survey.applicants.size == 5
+  }
 }
 
 test "a column that's used can't be there twice" {
