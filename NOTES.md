@@ -12,8 +12,6 @@
 - **Should likely typing mistakes be refused?** Today these get a plan, with no warning:
   - `Well` in one street and `well` in the next are two junctions, so the plan may go a long way round.
   - A street that's listed under two names, once `open` and once `forbidden`, can be dug.
-  - Two ditto marks (`"`) typed straight after commas are CSV's quotes, so the rows between them
-    become one cell, and those applicants go missing. A spreadsheet's export doesn't do this.
 - **Should a row of empty cells be skipped?** Spreadsheets can export them. They're refused today.
 - **Is a nearly cheapest plan enough?** Of some 4,600 random towns with up to seven houses, six missed
   the cheapest, the worst by 14%. An exact search would only be practical for about a dozen houses.
@@ -34,6 +32,7 @@
 9. Serves is the number of applicants whose path to the main has that trench.
 10. Rerouting only stops when no branch, alone or with its three nearest neighbors, has a cheaper
     connection. The nearest are those that are the fewest open segments away.
+11. A ditto mark never makes an applicant or a street vanish from a plan.
 
 ## Other rules
 - A trench covers a whole segment. The service pipe from a junction to a house isn't priced.
@@ -44,6 +43,8 @@
 - Columns may come in any order, and others are ignored, even if their headings repeat.
 - Spaces around a cell are dropped, including no-break ones. A row with a line break inside a cell
   is refused if it has spaces outside a cell's quotes.
+- A quote is closed by the next one that isn't doubled. So a ditto mark with another, or a quoted
+  cell, later on its line isn't called one, and its row is refused as faulty CSV.
 - Names and statuses are case-sensitive. Headers and surfaces aren't.
 - Two names are the same if they differ only in the kind or number of spaces between their words, in
   invisible characters, or in whether a letter and its mark are one character or two, as ज़ can be.

@@ -28,6 +28,11 @@ That prints [example/plan.txt](example/plan.txt). Both inputs are UTF-8 CSV with
 | applicants | `applicant` | A name or number that no other applicant has, in application order |
 | | `junction` | Where the house is. Split a segment to put one partway along it |
 
+**A file with a ditto mark is refused,** in any column, used or not. That's a quote (`"`) that opens a
+cell, is followed, spaces aside, by a comma or the end of the line, and isn't closed on that line.
+Other quoted cells may span lines, as addresses do. So **any other stray quote can still join rows:**
+with `"rented` on one line and `2"` on a later one, the rows from one to the other are read as one.
+
 It exits with 0 if it printed a plan, even one that can't connect everyone, 1 for a mistake in an
 input, 2 for a wrong command line or a file that can't be read, 3 if the output was lost, and 4 if
 a plan or a price failed its checks, which would be a bug.
@@ -67,8 +72,8 @@ proved. It's tested that a pass tries each branch with its nearest neighbors and
 cheapest connection, and that rerouting a finished plan changes nothing.
 
 **The rest is only tested:**
-- Reading the files, including which names are the same junction. Every proof starts from what was
-  read.
+- Reading the files, including finding ditto marks, and which names are the same junction. Every
+  proof starts from what was read.
 - The C module's rates, and that its plan is the house-by-house one, which is compared with a plain
   model.
 - That the searches end, and find plans that pass the checks. The rerouting is compared with trying

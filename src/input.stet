@@ -72,7 +72,49 @@ BadRow is Shown {
 const trimmed = csv.RecordOptions { trim_cells: true }
 
 // Turns a file as people write it into one that the CSV reader takes, with the same line numbers.
-fn tidied<Row: csv.Csv>(text: Str) -> Text { with_exact_header<Row>(with_trimmable_spaces(text)) }
+fn tidied<Row: csv.Csv>(text: Str) -> Text {
+  if first_ditto_line(text) is some(line) {
+    fail BadRow { line, problem: "a ditto mark (\") has to be written out in full" }
+  }
+
+  with_exact_header<Row>(with_trimmable_spaces(text))
+}
+
+// Where a character falls in its cell. After a closing quote, another makes a doubled one.
+type Position = before_cell | unquoted | in_quotes | after_quotes
+
+fn Position.after(self, char: Char) -> Position {
+  match (self, char) {
+    (:in_quotes, '"') => :after_quotes
+    (:in_quotes, _) => :in_quotes
+    (:before_cell | :after_quotes, '"') => :in_quotes
+    (_, ',') => :before_cell
+    (:before_cell, _) if char.is_space() => :before_cell
+    else => :unquoted
+  }
+}
+
+// A ditto mark is a quote that opens a cell, is followed, spaces aside, by a comma or the line's
+// end, and isn't closed on that line. The CSV reader would take the rows below it into that cell.
+fn first_ditto_line(text: Str) -> Size? {
+  var position = Position.before_cell
+  for index, line in text.lines() {
+    var opened_at: Int? = none
+    for (at, char) in unicode.char_indices(line) {
+      if position is :before_cell and char == '"' { opened_at = at }
+      position = position.after(char)
+    }
+
+    if position is not :in_quotes {
+      position = :before_cell
+    } else if opened_at is some(at) {
+      rest = unicode.trim(line[at + 1..])
+      if rest == "" or rest.starts_with(",") { return index + 1 }
+    }
+  }
+
+  none
+}
 
 // The CSV reader only trims ASCII spaces, and refuses any outside a cell's quotes.
 fn with_trimmable_spaces(text: Str) -> Text {

@@ -130,7 +130,11 @@ fn retyped(name: Str, edit rng: random.Rng) -> Text {
       continue
     }
 
-    for _ in 0..=rng.below(2) { cell.push_char(any_char_with("White_Space", edit rng)) }
+    for _ in 0..=rng.below(2) {
+      space = any_char_with("White_Space", edit rng)
+      would_be_ditto = space == '\n' and unicode.trim(cell) == ""
+      if not would_be_ditto { cell.push_char(space) }
+    }
   }
 
   "\"{cell}\""
@@ -288,10 +292,24 @@ test "spaces around any cell change nothing" (seed: u64) {
     == read_survey(streets, applicants)
 }
 
+const ditto = "a ditto mark (\") has to be written out in full"
+
 // If the first mark opened a quoted cell, the second would close it, and Khan would be lost.
 test "ditto marks after a space are refused" {
   expect refusal(streets, nobody + "Asha, A\nRavi, \"\nKhan, \"\n")
-    .starts_with("applicants: an unquoted cell contains a quote, on line 3")
+    == "applicants: {ditto}, on line 3"
+}
+
+test "a quoted cell that begins with a line break can't be told from a ditto mark" {
+  expect row_refusal("S3,A,\"{each("", " ", ", rear")}\nB\",1,earth,open")
+    == "streets: {ditto}, on line 4"
+}
+
+test "a quote in the middle of a cell isn't a ditto mark, and doesn't hide one" {
+  with_inches = "applicant,note,junction\nAsha,pipe 2\",A\n"
+  expect refusal(streets, with_inches)
+    .starts_with("applicants: an unquoted cell contains a quote, on line 2")
+  expect refusal(streets, with_inches + "Ravi,\",A\n") == "applicants: {ditto}, on line 3"
 }
 
 const more_streets = streets + "S3,A,B,1,earth,open\nS4,B,C,1,earth,open\nS5,C,M,1,earth,open\n"
@@ -319,7 +337,7 @@ test "a file is refused at its first ditto mark, in any row and any column" (see
     (start, end) = (["", "\u{feff}"][rng.below(2)], ["", ending][rng.below(2)])
     text = start + rows.map(row => row.join(",")).join(ending) + end
     answer = if file is :streets { refusal(text, nobody) } else { refusal(streets, text) }
-    expect answer == "{file.name}: a ditto mark (\") has to be written out in full, on line {line}"
+    expect answer == "{file.name}: {ditto}, on line {line}"
   }
 }
 
