@@ -123,3 +123,56 @@ test "an address may span lines, or begin with a comma" {
 
     """
 }
+
+test "a street that ends at Well and one that begins at well are refused" {
+  mistyped = """
+    segment,from,to,length_m,surface,status
+    M,A,B,10,earth,main
+    L1,B,Well,10,earth,open
+    L2,well,D,10,earth,open
+    L3,A,D,500,concrete,open
+
+    """
+  expect run_on(mistyped, "applicant,junction\nRao,D\n") == 1 and Stdout.out == ""
+  expect Log.lines
+    == ["trenches: streets.csv: junctions Well and well differ only in their capitals, on line 4"]
+}
+
+test "capitals tell segments and applicants apart, and an applicant at well is only listed" {
+  two_lanes = """
+    segment,from,to,length_m,surface,status
+    M,A,B,10.00,earth,main
+    Lane,B,Well,10.00,paver,open
+    lane,Well,B,10.00,earth,forbidden
+
+    """
+  expect run_on(two_lanes, "applicant,junction\nRao,Well\nrao,well\n") == 0
+  expect Stdout.out == """
+    Preliminary trench plan. Pipe sizes are left to the engineers.
+    Applicants connected: 1 of 2
+
+    Trenches, outward from the main
+    Segment  From      To    Surface  Metres     Rupees  Serves  Applicants at its end
+    Lane     B (main)  Well  paver     10.00  15,000.00       1  Rao
+
+    Not connected
+    Applicant  Junction  Reason
+    rao        well      no segment has this junction
+
+    Lengths by surface
+    Surface   Rupees/m  Metres     Rupees  Old metres  Old rupees
+    earth       450.00    0.00       0.00        0.00        0.00
+    gravel      800.00    0.00       0.00        0.00        0.00
+    paver     1,500.00   10.00  15,000.00       10.00   15,000.00
+    bitumen   2,600.00    0.00       0.00        0.00        0.00
+    concrete  4,200.00    0.00       0.00        0.00        0.00
+    Total                10.00  15,000.00       10.00   15,000.00
+
+    Costs
+    Plan                     Rupees
+    Old, house by house   15,000.00
+    New, shared trenches  15,000.00
+    Saving                     0.00
+
+    """
+}
