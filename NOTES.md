@@ -9,9 +9,8 @@
 - **Where can the existing main be tapped?** We assume at either end of any of its segments, at no
   charge, even where a forbidden street meets it. A trench may also cross a forbidden street at a
   junction, since it doesn't run along it.
-- **Should likely typing mistakes be refused?** Today these get a plan, with no warning:
-  - `Well` in one street and `well` in the next are two junctions, so the plan may go a long way round.
-  - A street that's listed under two names, once `open` and once `forbidden`, can be dug.
+- **Should a street that's listed under two names be refused?** If it's once `open` and once
+  `forbidden`, it can be dug, with no warning.
 - **Should a row of empty cells be skipped?** Spreadsheets can export them. They're refused today.
 - **Is a nearly cheapest plan enough?** Of some 4,600 random towns with up to seven houses, six missed
   the cheapest, the worst by 14%. An exact search would only be practical for about a dozen houses.
@@ -49,6 +48,9 @@
 - Two names are the same if they differ only in the kind or number of spaces between their words, in
   invisible characters, or in whether a letter and its mark are one character or two, as ज़ can be.
   A junction is printed as it was first written.
+- Since É is the same as an E with a mark, junctions named `École` and `école` are refused. Capitals
+  in other alphabets just make two junctions.
+- A mistake in a row that spans lines is reported on its first line. A ditto mark is on its own.
 - Two segments may join the same junctions. One that ends where it starts is never dug.
 - The only limit on size is that all the segments' prices, in paise, add up to a 64-bit number.
 - A branch is only rerouted if that's strictly cheaper. The same files always give the same plan, but

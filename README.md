@@ -33,6 +33,10 @@ cell, is followed, spaces aside, by a comma or the end of the line, and isn't cl
 Other quoted cells may span lines, as addresses do. So **any other stray quote can still join rows:**
 with `"rented` on one line and `2"` on a later one, the rows from one to the other are read as one.
 
+**Streets with two junctions that differ only in the capitals A to Z are refused,** such as `Well` and
+`well`, whatever their segments' status. If they're really two places, rename one. An applicant at
+`well`, when the streets have only `Well`, is listed with "no segment has this junction".
+
 It exits with 0 if it printed a plan, even one that can't connect everyone, 1 for a mistake in an
 input, 2 for a wrong command line or a file that can't be read, 3 if the output was lost, and 4 if
 a plan or a price failed its checks, which would be a bug.
@@ -72,8 +76,8 @@ proved. It's tested that a pass tries each branch with its nearest neighbors and
 cheapest connection, and that rerouting a finished plan changes nothing.
 
 **The rest is only tested:**
-- Reading the files, including finding ditto marks, and which names are the same junction. Every
-  proof starts from what was read.
+- Reading the files, including finding ditto marks, and which names are the same junction or differ
+  only in capitals. Every proof starts from what was read.
 - The C module's rates, and that its plan is the house-by-house one, which is compared with a plain
   model.
 - That the searches end, and find plans that pass the checks. The rerouting is compared with trying

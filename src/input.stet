@@ -54,12 +54,29 @@ pub fn read_survey(streets_csv: Str, applicants_csv: Str) -> Survey {
 }
 
 // Numbers the junctions in the order that they're first named, and keeps that spelling.
-type Junctions { numbers: Map<NameKey, Junction> = Map(), names: List<Text> = [] }
+type Junctions {
+  numbers: Map<NameKey, Junction> = Map(),
+  names: List<Text> = [],
+  street_ends: Map<Text, Junction> = Map(),  // By their keys, with A to Z in lower case.
+}
 
 fn Junctions.number(edit self, name: Str) -> Junction {
   next = @names.size
   number = @numbers.get_or_insert(key_of(name), next)
   if number == next { @names.push(unicode.trim(name)) }
+  number
+}
+
+// Well and well may be a slip that cuts a street in two, but 12A and 12a may be two places. So such
+// names are refused, and not merged.
+fn Junctions.number_street_end(edit self, name: Str, line: Size) -> Junction {
+  number = @number(name)
+  first = @street_ends.get_or_insert(Text(key_of(name)).lower_ascii(), number)
+  if first != number {
+    problem = "junctions {@names[first]} and {@names[number]} differ only in their capitals"
+    fail BadRow { line, problem }
+  }
+
   number
 }
 
@@ -181,8 +198,8 @@ fn read_segments(text: Str, edit junctions: Junctions) -> List<Segment> {
 
     segments.push(Segment {
       name: unicode.trim(row.segment),
-      from: junctions.number(row.from),
-      to: junctions.number(row.to),
+      from: junctions.number_street_end(row.from, line),
+      to: junctions.number_street_end(row.to, line),
       length: row.length_m,
       surface,
       price,

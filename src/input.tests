@@ -76,9 +76,11 @@ test "a segment that's never dug still needs a length and a known surface" {
 }
 
 test "names and statuses are case-sensitive" {
-  survey = read_survey(streets + "s2,n,a,1,earth,open", nobody + "Asha,A\nasha,a")
-  expect survey.junctions == ["M", "N", "A", "n", "a"]
-  expect survey.applicants.map(applicant => applicant.junction) == [2, 4]
+  survey = read_survey(streets + "s2,N,A,1,earth,open", nobody + "Asha,A\nasha,a")
+  expect survey.junctions == ["M", "N", "A", "a"]
+  expect survey.applicants.map(applicant => applicant.junction) == [2, 3]
+  expect row_refusal("s2,n,a,1,earth,open")
+    == "streets: junctions N and n differ only in their capitals, on line 4"
   expect row_refusal("S3,A,B,1,earth,Open").starts_with("streets: status: ")
 }
 
@@ -145,10 +147,15 @@ test "two names are one just when they read the same, wherever they're used" (se
   for first in places {
     for second in [first, places[rng.below(places.size)]] {
       (a, b) = (retyped(first, edit rng), retyped(second, edit rng))
-      survey = read_survey(header + "S1,{a},{b},1,earth,main", nobody + "Asha,{b}")
-      street = survey.segments[0]
-      expect (street.from == street.to) == (first == second)
-      expect survey.applicants[0].junction == street.to
+      one_street = header + "S1,{a},{b},1,earth,main"
+      if first != second and first.equals_no_case_ascii(second) {
+        expect refusal(one_street, nobody).ends_with("differ only in their capitals, on line 2")
+      } else {
+        survey = read_survey(one_street, nobody + "Asha,{b}")
+        street = survey.segments[0]
+        expect (street.from == street.to) == (first == second)
+        expect survey.applicants[0].junction == street.to
+      }
 
       as_segments = row_refusal("{a},A,B,1,earth,open\n{b},B,C,1,earth,open")
       as_applicants = refusal(streets, nobody + "{a},A\n{b},A")
@@ -227,7 +234,7 @@ test "a name with nothing to see is blank" (seed: u64) {
     == "streets: to: can't be blank, on line 4"
 }
 
-type Place = a | b | c
+type Place = x | y | z
 data Row { from: Place, to: Place, centimetres: u32, is_paved: Bool, status: Status }
 
 // Every proof starts from the Survey, so it has to say what the files do.
