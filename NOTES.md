@@ -1,21 +1,16 @@
 # Notes
 
 ## Open questions
-- **What are the real rates?** The spec gives neither the old module nor its prices, so the five
-  surfaces and their rates in legacy/mainext.c are placeholders. Put in the team's own before
-  quoting a cost. If they round, or have a minimum charge, rule 7 has to change first.
-- **Least road, or least money?** The spec asks for both "as little road as possible" and "a cheaper
-  shared connection". The plan goes by cost, so it may dig more metres of earth to spare concrete.
-- **Where can the existing main be tapped?** We assume at either end of any of its segments, at no
-  charge, even where a forbidden street meets it. A trench may also cross a forbidden street at a
-  junction, since it doesn't run along it.
-- **Should a street that's listed under two names be refused?** If it's once `open` and once
-  `forbidden`, it can be dug, with no warning.
-- **Should a row of empty cells be skipped?** Spreadsheets can export them. They're refused today.
-- **Is a nearly cheapest plan enough?** Of some 4,600 random towns with up to seven houses, six missed
-  the cheapest, the worst by 14%. An exact search would only be practical for about a dozen houses.
-- **Will it be run on a whole city?** The time grows with about the square of the size (README.md).
-  We assume a neighborhood, of a few thousand segments.
+None. The owner has settled these:
+- **The five rates in legacy/mainext.c stand,** and README.md keeps its warning about them. A price
+  is exactly length times rate, so rule 7 stands.
+- **The plan goes by money, not metres.** It may dig more earth to spare concrete.
+- **The main may be tapped at either end of any of its segments,** at no charge. A trench may cross a
+  forbidden street at a junction.
+- **Two segments with different names are two streets,** even if they join the same junctions and one
+  is forbidden.
+- **A nearly cheapest plan is enough.**
+- **The program is for a neighborhood,** not a city.
 
 ## Rules that must always hold
 1. Every applicant who can be reached has exactly one path to the existing main.
@@ -32,6 +27,7 @@
 10. Rerouting only stops when no branch, alone or with its three nearest neighbors, has a cheaper
     connection. The nearest are those that are the fewest open segments away.
 11. A ditto mark never makes an applicant or a street vanish from a plan.
+12. Adding empty rows, or changing the capitals of a status, never changes the report.
 
 ## Other rules
 - A trench covers a whole segment. The service pipe from a junction to a house isn't priced.
@@ -44,14 +40,16 @@
   is refused if it has spaces outside a cell's quotes.
 - A quote is closed by the next one that isn't doubled. So a ditto mark with another, or a quoted
   cell, later on its line isn't called one, and its row is refused as faulty CSV.
-- Names and statuses are case-sensitive. Headers and surfaces aren't.
+- A row whose cells are all empty or only spaces is skipped, however many it has, even above the
+  header. Line numbers still count it. A row with anything in any cell, even an ignored one, is read.
+- Names are case-sensitive. Headers, surfaces and statuses aren't.
 - Two names are the same if they differ only in the kind or number of spaces between their words, in
   invisible characters, or in whether a letter and its mark are one character or two, as ज़ can be.
   A junction is printed as it was first written.
 - Since É is the same as an E with a mark, junctions named `École` and `école` are refused. Capitals
   in other alphabets just make two junctions.
 - A mistake in a row that spans lines is reported on its first line. A ditto mark is on its own.
-- Two segments may join the same junctions. One that ends where it starts is never dug.
+- A segment that ends where it starts is never dug.
 - The only limit on size is that all the segments' prices, in paise, add up to a 64-bit number.
 - A branch is only rerouted if that's strictly cheaper. The same files always give the same plan, but
   the order of their rows can change it.

@@ -37,6 +37,9 @@ with `"rented` on one line and `2"` on a later one, the rows from one to the oth
 `well`, whatever their segments' status. If they're really two places, rename one. An applicant at
 `well`, when the streets have only `Well`, is listed with "no segment has this junction".
 
+**Two segments with different names are two streets,** even if they join the same junctions and one is
+forbidden. The open one can still be dug, so list each street once.
+
 It exits with 0 if it printed a plan, even one that can't connect everyone, 1 for a mistake in an
 input, 2 for a wrong command line or a file that can't be read, 3 if the output was lost, and 4 if
 a plan or a price failed its checks, which would be a bug.
