@@ -17,6 +17,7 @@ It needs a C compiler to build, and the folder main.foreign beside it to run.
     tmp/main example/streets.csv example/applicants.csv
 
 That prints [example/plan.txt](example/plan.txt). Both inputs are UTF-8 CSV with a header row.
+Empty rows are skipped.
 
 | File | Column | Holds |
 |-|-|-|

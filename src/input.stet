@@ -94,7 +94,7 @@ fn tidied<Row: csv.Csv>(text: Str) -> Text {
     fail BadRow { line, problem: "a ditto mark (\") has to be written out in full" }
   }
 
-  with_exact_header<Row>(with_trimmable_spaces(text))
+  with_exact_header<Row>(with_mended_rows(text))
 }
 
 // Where a character falls in its cell. After a closing quote, another makes a doubled one.
@@ -133,27 +133,36 @@ fn first_ditto_line(text: Str) -> Size? {
   none
 }
 
-// The CSV reader only trims ASCII spaces, and refuses any outside a cell's quotes.
-fn with_trimmable_spaces(text: Str) -> Text {
+// The CSV reader only trims ASCII spaces, and refuses any outside a cell's quotes. It skips a blank
+// line, but not a row of empty cells.
+fn with_mended_rows(text: Str) -> Text {
   var plain = ""
   for char in text.chars {
     plain.push_char(if char.is_space() and char.utf8_size() > 1 { ' ' } else { char })
   }
 
   // Only a row that's all on one line is mended, so a stray quote can't swallow the rows below it.
+  // An empty row always is, since a quoted cell that begins with a line break is a ditto mark.
   var mended = "", is_in_quotes = false
   for line in plain.split('\n') {
     has_odd_quotes = line.count("\"") % 2 == 1
     if is_in_quotes or has_odd_quotes {
       mended.add("{line}\n")
     } else {
-      mended.add(csv.repair("{line}\n", ',', csv.Leniency { trim_around_quotes: true }))
+      row = csv.repair("{line}\n", ',', csv.Leniency { trim_around_quotes: true })
+      mended.add(if is_empty_row(row) { "\n" } else { row })
     }
 
     if has_odd_quotes { is_in_quotes = not is_in_quotes }
   }
 
   mended
+}
+
+fn is_empty_row(row: Str) -> Bool {
+  var cells = csv.reader(row, ',')
+  _ = cells.next() catch _ { return false }  // It's reported when the whole file is read.
+  cells.row.all(cell => unicode.trim(cell) == "")
 }
 
 // Rewrites the header for the CSV reader, which needs the used headings spelled exactly, and the

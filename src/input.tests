@@ -425,6 +425,67 @@ test "ditto marks never make a street or an applicant vanish" (seed: u64) {
   }
 }
 
+// Up to two rows, each with any number of cells that hold only spaces, in quotes or not.
+fn empty_rows(edit rng: random.Rng) -> Text {
+  var rows = ""
+  for _ in 0..rng.below(3) {
+    cells = List.filled_by(1 + rng.below(9), _ => {
+      quote = if rng.below(4) == 0 { "\"" } else { "" }
+      "{any_spaces(edit rng)}{quote}{any_spaces(edit rng)}{quote}{any_spaces(edit rng)}"
+    })
+
+    rows.add(cells.join(",") + if rng.below(2) == 0 { "\n" } else { "\r\n" })
+  }
+
+  rows
+}
+
+fn with_empty_rows(text: Str, edit rng: random.Rng) -> Text {
+  var spaced: Text = if rng.below(2) == 0 { "\u{feff}" } else { "" }
+  for row in rows_with_other_columns(text, edit rng) {
+    spaced.add("{empty_rows(edit rng)}{row.join(",")}\n")
+  }
+
+  spaced.add(empty_rows(edit rng))
+  if rng.below(2) == 0 { spaced.trim_suffix("\n").trim_suffix("\r") } else { spaced }
+}
+
+test "empty rows change nothing, wherever they are" (seed: u64) {
+  var rng = random.new(seed)
+  expect read_survey(
+    with_empty_rows(more_streets, edit rng),
+    with_empty_rows(five_applicants, edit rng),
+  ) == read_survey(more_streets, five_applicants)
+}
+
+test "line numbers count empty rows" (seed: u64) {
+  var rng = random.new(seed)
+  above = empty_rows(edit rng)
+  expect refusal(above + nobody, nobody)
+    == "streets: no column is named segment, on line {above.count("\n") + 1}"
+
+  start = above + nobody + "Asha,A\n" + empty_rows(edit rng)
+  line = start.count("\n") + 1
+  expect refusal(streets, start + "Asha,N")
+    == "applicants: applicant Asha is listed twice, on line {line}"
+  expect refusal(streets, start + "Ravi,\"") == "applicants: {ditto}, on line {line}"
+}
+
+test "a row with anything in any cell isn't skipped" {
+  noted = "applicant,junction,note\n"
+  expect refusal(streets, noted + ",,{each("x", "\",\"", "\"\"\"\"", "\u{200b}")}")
+    == "applicants: applicant: can't be blank, on line 2"
+  expect refusal(streets, noted + ",,,x")
+    == "applicants: a row has a different number of cells than the header, on line 2"
+  expect refusal(streets, noted + ",,\"\"x")
+    .starts_with("applicants: there's text after a cell's closing quote, on line 2")
+}
+
+test "a line of commas inside a quoted cell isn't an empty row" {
+  name = "Rao\n, ,\n \nK"
+  expect read_survey(streets, nobody + "\"{name}\",A").applicants[0].name == name
+}
+
 test "a column that's used can't be there twice" {
   expect refusal(streets, "applicant,junction,{each("junction", " Junction")}\nAsha,A,N")
     == "applicants: two columns have the same name, on line 1"

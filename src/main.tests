@@ -176,3 +176,9 @@ test "capitals tell segments and applicants apart, and an applicant at well is o
 
     """
 }
+
+test "empty rows are skipped and counted, but a row with only a note isn't skipped" {
+  expect run_on(lane, "applicant,junction,note\n,,\nRao,C,\n,,\n,,call back\n") == 1
+  expect Stdout.out == ""
+  expect Log.lines == ["trenches: applicants.csv: applicant: can't be blank, on line 5"]
+}
