@@ -17,7 +17,7 @@ It needs a C compiler to build, and the folder main.foreign beside it to run.
     tmp/main example/streets.csv example/applicants.csv
 
 That prints [example/plan.txt](example/plan.txt). Both inputs are UTF-8 CSV with a header row.
-Empty rows are skipped.
+Empty rows are skipped, and surfaces and statuses may be in any capitals.
 
 | File | Column | Holds |
 |-|-|-|

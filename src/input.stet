@@ -28,7 +28,7 @@ data StreetRow {
   to: Name,
   length_m: Length,
   surface: Name,
-  status: Status,
+  status: Text,
 }
 
 data ApplicantRow { applicant: Name, junction: Name }
@@ -194,6 +194,7 @@ fn read_segments(text: Str, edit junctions: Junctions) -> List<Segment> {
   while rows.next() {
     row = rows.decode<StreetRow>(trimmed)
     line = rows.line
+    status = status_of(row.status, line)
     if not names.add(key_of(row.segment)) {
       fail BadRow { line, problem: "segment {row.segment} is listed twice" }
     }
@@ -212,11 +213,18 @@ fn read_segments(text: Str, edit junctions: Junctions) -> List<Segment> {
       length: row.length_m,
       surface,
       price,
-      status: row.status,
+      status,
     })
   }
 
   segments
+}
+
+fn status_of(cell: Str, line: Size) -> Status {
+  if Status.from_name(cell.lower_ascii()) is some(status) { return status }
+  must = if cell == "" { "is empty, but must" } else { "must" }
+  known = Status.all.map(status => status.name).join(", ")
+  fail BadRow { line, problem: "status: {must} be one of the allowed values ({known})" }
 }
 
 fn price_of(surface: Str, length: Length, line: Size) -> Price {

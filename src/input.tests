@@ -64,9 +64,9 @@ test "a bad segment is refused, with its line" {
 }
 
 test "a status that's blank or misspelled doesn't open a street" {
-  message = row_refusal("S3,A,B,1,earth,{each("", "forbiden")}")
-  expect message.starts_with("streets: status: ")
-  expect message.ends_with("(open, forbidden, main), on line 4")
+  rule = "must be one of the allowed values (open, forbidden, main), on line 4"
+  expect row_refusal("S3,A,B,1,earth,{each("", " ")}") == "streets: status: is empty, but {rule}"
+  expect row_refusal("S3,A,B,1,earth,{each("forbiden", "Opened")}") == "streets: status: {rule}"
 }
 
 test "a segment that's never dug still needs a length and a known surface" {
@@ -75,13 +75,23 @@ test "a segment that's never dug still needs a length and a known surface" {
   expect row_refusal("S3,A,B,{each("", "0")},earth,{status}").starts_with("streets: length_m: ")
 }
 
-test "names and statuses are case-sensitive" {
+test "names are case-sensitive" {
   survey = read_survey(streets + "s2,N,A,1,earth,open", nobody + "Asha,A\nasha,a")
   expect survey.junctions == ["M", "N", "A", "a"]
   expect survey.applicants.map(applicant => applicant.junction) == [2, 3]
   expect row_refusal("s2,n,a,1,earth,open")
     == "streets: junctions N and n differ only in their capitals, on line 4"
-  expect row_refusal("S3,A,B,1,earth,Open").starts_with("streets: status: ")
+}
+
+test "a status is read in any capitals" (capitals: u16) {
+  for status in Status.all {
+    var typed = ""
+    for at, letter in status.name.bytes {
+      typed.push_char(Char(if ((capitals >> at) & 1) == 1 { letter.upper_ascii() } else { letter }))
+    }
+
+    expect read_survey(streets + "S3,A,B,1,earth,{typed}", nobody).segments[2].status == status
+  }
 }
 
 test "a stray no-break space or line break doesn't cut a street in two" {

@@ -182,3 +182,44 @@ test "empty rows are skipped and counted, but a row with only a note isn't skipp
   expect Stdout.out == ""
   expect Log.lines == ["trenches: applicants.csv: applicant: can't be blank, on line 5"]
 }
+
+test "a spreadsheet with empty rows, and statuses in capitals, is planned" {
+  exported = """
+    ,,,,,
+    segment,from,to,length_m,surface,status
+    M,A,B,10,earth,Main
+    ,,,,,
+    L1,B,C,10,earth,Open
+     , ,
+    L2,C,D,10,earth,OPEN
+    Bazaar,A,D,5,earth,FORBIDDEN
+    ,,,,,,,
+
+    """
+  expect run_on(exported, "applicant,junction\n,\nRao,D\n,\n,\n") == 0
+  expect Stdout.out == """
+    Preliminary trench plan. Pipe sizes are left to the engineers.
+    Applicants connected: 1 of 1
+
+    Trenches, outward from the main
+    Segment  From      To  Surface  Metres    Rupees  Serves  Applicants at its end
+    L1       B (main)  C   earth     10.00  4,500.00       1
+    L2       C         D   earth     10.00  4,500.00       1  Rao
+
+    Lengths by surface
+    Surface   Rupees/m  Metres    Rupees  Old metres  Old rupees
+    earth       450.00   20.00  9,000.00       20.00    9,000.00
+    gravel      800.00    0.00      0.00        0.00        0.00
+    paver     1,500.00    0.00      0.00        0.00        0.00
+    bitumen   2,600.00    0.00      0.00        0.00        0.00
+    concrete  4,200.00    0.00      0.00        0.00        0.00
+    Total                20.00  9,000.00       20.00    9,000.00
+
+    Costs
+    Plan                    Rupees
+    Old, house by house   9,000.00
+    New, shared trenches  9,000.00
+    Saving                    0.00
+
+    """
+}
