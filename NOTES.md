@@ -38,8 +38,9 @@ None. The owner has settled these:
 - Columns may come in any order, and others are ignored, even if their headings repeat.
 - Spaces around a cell are dropped, including no-break ones. A row with a line break inside a cell
   is refused if it has spaces outside a cell's quotes.
-- A quote is closed by the next one that isn't doubled. So a ditto mark with another, or a quoted
-  cell, later on its line isn't called one, and its row is refused as faulty CSV.
+- A quote is closed by the next one that isn't doubled. So if a ditto is typed before another, or
+  before a quoted cell, on the same line, the file is refused, but the message may be about the row's
+  quotes or its number of cells.
 - A row whose cells are all empty or only spaces is skipped, however many it has, even above the
   header. Line numbers still count it. A row with anything in any cell, even an ignored one, is read.
 - Names are case-sensitive. Headers, surfaces and statuses aren't.
@@ -48,7 +49,8 @@ None. The owner has settled these:
   A junction is printed as it was first written.
 - Since É is the same as an E with a mark, junctions named `École` and `école` are refused. Capitals
   in other alphabets just make two junctions.
-- A mistake in a row that spans lines is reported on its first line. A ditto mark is on its own.
+- If a row spans lines, a mistake in its cells is reported with the row's first line. A ditto mark is
+  reported with the line that it's on.
 - A segment that ends where it starts is never dug.
 - The only limit on size is that all the segments' prices, in paise, add up to a 64-bit number.
 - A branch is only rerouted if that's strictly cheaper. The same files always give the same plan, but
