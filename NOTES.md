@@ -28,6 +28,15 @@ None. The owner has settled these:
     connection. The nearest are those that are the fewest open segments away.
 11. A ditto mark never makes an applicant or a street vanish from a plan.
 12. Adding empty rows, or changing the capitals of a status, never changes the report.
+13. By the end of any phase, no more has been spent than the budgets so far. Each trench is charged
+    once, in one phase or in `later`.
+14. By the end of any phase, every trench dug is joined to the main and serves someone already
+    connected.
+15. Budgets never change the whole plan, and one more budget at the end never changes an earlier
+    phase. Without a budget, the report has nothing about phases.
+16. A phase connects as many more applicants as any choice of the plan's trenches that its money
+    covers. Of those choices it takes the cheapest, and then the one with the earliest applicant whom
+    only one of them connects.
 
 ## Other rules
 - A trench covers a whole segment. The service pipe from a junction to a house isn't priced.
@@ -56,3 +65,7 @@ None. The owner has settled these:
 - A branch is only rerouted if that's strictly cheaper. The same files always give the same plan, but
   the order of their rows can change it.
 - Amounts are exact, and their digits are grouped in lakhs and crores.
+- A budget is written in the digits 0 to 9, with no sign, spaces or ₹, and a point needs a digit on
+  each side. Leading zeros are taken only if it has no commas. So `007` is 7, but `.5`, `5.`, `1.500`
+  and `0,500` are refused.
+- In "Phases", Applicants leaves out those on the main, even in the `Total` row.
