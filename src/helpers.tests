@@ -1,5 +1,6 @@
 import random
 import ./input
+import ./plan { Plan }
 import ./survey { Junction, Segment, SegmentId, Survey }
 
 // Builds a Survey from a sketch, such as "M=N, N-A 10, A#B 5", where = is the main, - is an open
@@ -108,4 +109,48 @@ fn houses_with_gas(survey: Survey, dug: [Segment]) -> Int {
   }
 
   survey.applicants.count(applicant => has_gas[applicant.junction])
+}
+
+// A town whose open streets form a tree, with few lengths, so that many choices of them tie.
+pub fn random_tree(seed: u64, segment_count: Size, house_count: Size, longest: Size) -> Survey {
+  var rng = random.new(seed)
+  var streets_csv = "segment,from,to,length_m,surface,status\nmain,J0,J1,1,earth,main\n"
+  for end in 2..segment_count + 2 {
+    streets_csv.add("S{end},J{rng.below(end)},J{end},{1 + rng.below(longest)},earth,open\n")
+  }
+
+  var applicants_csv = "applicant,junction\n"
+  for id in 0..house_count {
+    applicants_csv.add("H{id},J{rng.below(segment_count + 3)}\n")
+  }
+
+  input.read_survey(streets_csv, applicants_csv)
+}
+
+// Tries every set of the plan's remaining trenches, and returns which junctions have gas after the
+// one that the rules for a phase prefer.
+pub fn model_phase(plan: Plan, had_gas: [Bool], paise: Int) -> List<Bool> {
+  remaining = plan.trenches.filter(trench => not had_gas[trench.to])
+  var best = copy had_gas, best_rank = (Int.min_value(), 0, List<Bool>())
+  for bits in 0..1 << remaining.size {
+    var has_gas = copy had_gas, cost = 0
+    for index, trench in remaining {
+      if ((bits >> index) & 1) == 0 { continue }
+      has_gas[trench.to] = true
+      cost += plan.survey.segments[trench.segment].price.units
+    }
+
+    if cost > paise or remaining.any(trench => has_gas[trench.to] and not has_gas[trench.from]) {
+      continue
+    }
+
+    is_connected = plan.survey.applicants.map(applicant => has_gas[applicant.junction])
+    rank = (is_connected.count(is_so => is_so), -cost, is_connected)
+    if rank > best_rank {
+      best = has_gas
+      best_rank = rank
+    }
+  }
+
+  best
 }
