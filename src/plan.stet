@@ -74,6 +74,9 @@ pub table Flaw       | message: Str {
   wrong_price        | "a segment's price isn't its length at the one rate for its surface"
   wrong_cost         | "a cost isn't the sum of its trenches' prices"
   costs_more         | "the new plan costs more than the old one"
+  phase_cut_off      | "a trench is dug in an earlier phase than the one that feeds it"
+  phase_dead_end     | "a trench is dug in an earlier phase than anyone needs it"
+  overspent          | "the phases cost more than their budgets"
 }
 
 pub fn Plan.of(survey: Survey, dug: [SegmentId]) -> Plan {

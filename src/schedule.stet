@@ -1,0 +1,102 @@
+// Says when each of a plan's trenches is dug. The search only proposes a phase, which becomes part
+// of a Schedule by passing the checks here.
+import ./budget { Budget }
+import ./choose
+import ./old_module { Rupees }
+import ./plan { Flaw, Plan }
+import ./survey { Junction }
+
+// Phases are numbered from 1, and the number after the last budget's stands for `later`.
+pub type Phase = Size
+
+pub type Schedule {
+  pub readonly plan: read Plan,
+  pub readonly budgets: List<Budget>,
+  // For each junction, the phase of the trench that ends there, or 0 if none does.
+  pub readonly phase_at: List<Phase>,
+}
+
+pub fn Schedule.of(plan: Plan, budgets: [Budget]) -> Schedule {
+  from plan
+
+  last = budgets.last() else return Schedule.all_later(plan)
+  Schedule.of(plan, budgets[..budgets.size - 1]).with_budget(last)
+}
+
+pub fn Schedule.later(self) -> Phase { @budgets.size + 1 }
+
+// Whether a junction has gas once all the budgets are spent.
+pub fn Schedule.has_gas(self, junction: Junction) -> Bool {
+  @plan.survey.on_main[junction] or 0 < @phase_at[junction] < @later()
+}
+
+// What remains, at the end of a phase, of its budget and the earlier ones.
+pub fn Schedule.left_over(self, phase: Phase) -> Rupees {
+  require phase <= @budgets.size
+
+  balance(@plan, @budgets, @phase_at, phase)
+}
+
+fn balance(plan: Plan, budgets: [Budget], phase_at: [Phase], phase: Phase) -> Rupees {
+  dug = plan.trenches.filter(trench => phase_at[trench.to] <= phase)
+  spent: Rupees = dug.sum(trench => plan.survey.segments[trench.segment].price)
+  sanctioned: Rupees = budgets[..phase].sum(budget => budget.amount)
+  sanctioned - spent
+}
+
+fn Schedule.all_later(plan: Plan) -> Schedule {
+  from plan
+
+  var phase_at = List<Phase>.filled(plan.survey.junctions.size, 0)
+  for trench in plan.trenches { phase_at[trench.to] = 1 }
+  Schedule.checked(plan, [], phase_at)
+}
+
+fn Schedule.with_budget(take self, budget: Budget) -> Schedule {
+  has_gas = List.filled_by(@phase_at.size, junction => @has_gas(junction))
+  money = @left_over(@budgets.size) + budget.amount
+  @with_phase(budget, choose.junctions_to_feed(@plan, has_gas, money))
+}
+
+// What was `later` becomes the new phase, and the junctions that it doesn't feed are put off again.
+fn Schedule.with_phase(take self, budget: Budget, fed: Set<Junction>) -> Schedule {
+  from self
+
+  phase_at: List<Phase> = List.filled_by(@phase_at.size, junction => {
+    phase = @phase_at[junction]
+    if phase == @later() and not fed.has(junction) { phase + 1 } else { phase }
+  })
+
+  Schedule.checked(@plan, @budgets + [budget], phase_at)
+}
+
+fn Schedule.checked(
+  plan: Plan,
+  take budgets: List<Budget>,
+  take phase_at: List<Phase>,
+) -> Schedule {
+  from plan
+
+  if plan.trenches.any(trench => phase_at[trench.from] > phase_at[trench.to]) {
+    fail Flaw.phase_cut_off
+  }
+
+  if not has_no_dead_end(plan, phase_at) { fail Flaw.phase_dead_end }
+  for phase in 0..budgets.size + 1 {
+    if balance(plan, budgets, phase_at, phase) < 0 { fail Flaw.overspent }
+  }
+
+  Schedule { plan, budgets, phase_at }
+}
+
+// Whether each trench ends at an applicant, or feeds another trench of its own phase.
+fn has_no_dead_end(plan: Plan, phase_at: [Phase]) -> Bool {
+  var needs_gas = List.filled(phase_at.size, false)
+  for applicant in plan.survey.applicants { needs_gas[applicant.junction] = true }
+  for trench in reverse plan.trenches {
+    if not needs_gas[trench.to] { return false }
+    if phase_at[trench.from] == phase_at[trench.to] { needs_gas[trench.from] = true }
+  }
+
+  true
+}
