@@ -1,21 +1,29 @@
-// trenches STREETS APPLICANTS
+// trenches STREETS APPLICANTS [--budget RUPEES]...
 //
 // Prints a plan of shared trenches that connects the applicants to the existing gas main.
 import cli
 import io
 import system
+import ./budget { Budget }
 import ./design { Design }
 import ./input
+import ./plan { Flaw }
 import ./report
+import ./schedule { Schedule }
 
 // Plans shared trenches from the existing gas main to new applicants, and compares their cost with
 // connecting each house in turn.
 data Options {
   streets: cli.File,     // CSV with the columns segment, from, to, length_m, surface and status
   applicants: cli.File,  // CSV with the columns applicant and junction, in application order
+  budgets: Budgets,      // the money for one phase, of up to twelve
 }
 
-Options is cli.Cli { streets as "STREETS", applicants as "APPLICANTS" }
+type Budgets = List<Budget> where it.size <= 12, "can't be given more than twelve times"
+
+Options is cli.Cli {
+  streets as "STREETS", applicants as "APPLICANTS", budgets as "--budget RUPEES"
+}
 
 table Problem  | exit_code: u8 {
   bad_input    | 1
@@ -26,13 +34,17 @@ table Problem  | exit_code: u8 {
 
 data Failure { problem: Problem, message: Text }
 
+fn spoiled_by(flaw: Flaw) -> Failure {
+  Failure { problem: :failed_check, message: "a bug spoiled the plan: {flaw.message}" }
+}
+
 fn read(file: cli.File) -> Text {
   io.read_text(file.path()) catch e { fail Failure { problem: :unreadable, message: e.unquoted() } }
 }
 
 fn run(options: Options) {
   claim if succeeds {
-    any report.write(_) returned text { io.printed() == text.bytes }
+    any report.write(_, _) returned text { io.printed() == text.bytes }
   }
 
   (streets_csv, applicants_csv) = (read(options.streets), read(options.applicants))
@@ -41,17 +53,24 @@ fn run(options: Options) {
     fail Failure { problem: :bad_input, message: "{file}: {e.message}" }
   }
 
-  design = Design.of(survey) catch flaw {
-    fail Failure { problem: :failed_check, message: "a bug spoiled the plan: {flaw.message}" }
-  }
-
-  io.write_stdout(report.write(design)) catch e {
+  design = Design.of(survey) catch flaw { fail spoiled_by(flaw) }
+  schedule = Schedule.of(design.new_plan, options.budgets) catch flaw { fail spoiled_by(flaw) }
+  io.write_stdout(report.write(design, schedule)) catch e {
     fail Failure { problem: :output_lost, message: "the output is incomplete: {e}" }
   }
 }
 
+// An amount that's left out, or written as `2 lakh`, shows up as the wrong number of files.
+fn explained(take e: cli.Error) -> cli.Error {
+  if e.reason is :too_few | :too_many and Env.args().any(arg => arg.starts_with("--budget")) {
+    return cli.invalid("trenches", "expected STREETS, APPLICANTS and one amount for each --budget")
+  }
+
+  e
+}
+
 fn main() -> u8 {
-  options = cli.read<Options>("trenches") catch e { return cli.report(e) }
+  options = cli.read<Options>("trenches") catch e { return cli.report(explained(e)) }
   run(options) catch failure {
     return io.report(failure.problem.exit_code, "trenches: {system.unquoted_line(failure.message)}")
   }

@@ -223,3 +223,43 @@ test "a spreadsheet with empty rows, and statuses in capitals, is planned" {
 
     """
 }
+
+const flats = """
+  segment,from,to,length_m,surface,status
+  Main Rd,A,B,100.00,bitumen,main
+  Short Lane,A,C,10.00,earth,open
+  Link Rd,B,D,20.00,gravel,open
+  Flats Rd,D,E,10.00,paver,open
+
+  """
+
+const flats_applicants = "applicant,junction\nRao,C\nShah,E\nIyer,E\nDas,E\n"
+
+// The command line names the files as streets.csv and applicants.csv.
+fn run_line(line: Str, streets_csv: Str = flats, applicants_csv: Str = flats_applicants) -> u8 {
+  Fs.files["streets.csv"] = streets_csv.bytes
+  Fs.files["applicants.csv"] = applicants_csv.bytes
+  Env.arguments = line.words().map(word => Text(word))
+  main()
+}
+
+test "a budget that isn't an amount is refused" {
+  amount = each("100,200", "-1", "1.234", "10000000000", "plenty", "2 lakh", "", "--budget 5", "-x")
+  expect run_line("streets.csv applicants.csv --budget {amount}") == 2 and Stdout.out == ""
+  expect Log.lines.size == 1 and Log.lines[0].contains("budget")
+}
+
+test "a budget whose amount was forgotten is refused, though a file comes next" {
+  expect run_line("--budget streets.csv applicants.csv") == 2 and Stdout.out == ""
+  expect Log.lines.size == 1 and Log.lines[0].contains("budget")
+}
+
+test "twelve budgets are taken" {
+  expect run_line("streets.csv applicants.csv" + " --budget 1000".repeat(12)) == 0
+}
+
+test "a thirteenth budget is refused" {
+  expect run_line("streets.csv applicants.csv" + " --budget 1000".repeat(13)) == 2
+  expect Stdout.out == ""
+  expect Log.lines == ["trenches: --budget: can't be given more than twelve times (see --help)"]
+}

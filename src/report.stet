@@ -1,28 +1,23 @@
-// Writes a Design for people to read.
+// Writes a Design, and the Schedule of its new plan, for people to read.
 import ./design { Design }
 import ./plan { Plan }
+import ./schedule { Schedule }
 import ./serves
 import ./sheet { Sheet, grouped, shows }
 import ./survey { Segment }
 import ./totals { Total, centimetres, dug, of_surface, paise }
 
-pub fn write(design: Design) -> Text {
-  claim result.contains(trenches(design.new_plan).text())
+pub fn write(design: Design, schedule: Schedule) -> Text {
+  proved require identical(schedule.plan, design.new_plan)
+  claim result.contains(trenches(schedule).text())
   claim result.contains(unconnected(design.new_plan).text())
   claim result.contains(lengths_by_surface(design).text())
   claim result.contains(costs(design).text())
 
   plan = design.new_plan
-  applicant_count = plan.survey.applicants.size
-  heading = """
-    Preliminary trench plan. Pipe sizes are left to the engineers.
-    Applicants connected: {applicant_count - plan.unconnected.size} of {applicant_count}
-
-    """
-
   sections: List<Text> = [
-    heading,
-    trenches(plan).text(),
+    heading(schedule),
+    trenches(schedule).text(),
     on_the_main(plan).text(),
     unconnected(plan).text(),
     lengths_by_surface(design).text(),
@@ -32,7 +27,24 @@ pub fn write(design: Design) -> Text {
   sections.filter(section => not section.is_empty()).join("\n")
 }
 
-fn trenches(plan: Plan) -> Sheet {
+fn heading(schedule: Schedule) -> Text {
+  applicants = schedule.plan.survey.applicants
+  var text = """
+    Preliminary trench plan. Pipe sizes are left to the engineers.
+    Applicants connected: {applicants.size - schedule.plan.unconnected.size} of {applicants.size}
+
+    """
+
+  if not schedule.budgets.is_empty() {
+    with_gas = applicants.count(applicant => schedule.has_gas(applicant.junction))
+    text.add("Connected within the budgets: {with_gas} of {applicants.size}\n")
+  }
+
+  text
+}
+
+fn trenches(schedule: Schedule) -> Sheet {
+  spec plan = schedule.plan
   claim result.rows.size == plan.trenches.size
   claim every row, trench in plan.trenches {
     segment = plan.survey.segments[trench.segment]
@@ -46,15 +58,16 @@ fn trenches(plan: Plan) -> Sheet {
       and result.cell(row, "Serves") == signed_decimal(serves.houses_served(plan, trench))
   }
 
-  survey = plan.survey
+  survey = schedule.plan.survey
+  has_phases = not schedule.budgets.is_empty()
   var applicants_at = List.filled(survey.junctions.size, List<Text>())
   for applicant in survey.applicants { applicants_at[applicant.junction].push(applicant.name) }
 
-  served = serves.by_junction(plan)
+  served = serves.by_junction(schedule.plan)
   var rows = List<List<Text>>()
-  for trench in plan.trenches {
+  for trench in schedule.plan.trenches {
     segment = survey.segments[trench.segment]
-    rows.push([
+    var cells: List<Text> = [
       segment.name,
       survey.junctions[trench.from] + if survey.on_main[trench.from] { " (main)" } else { "" },
       survey.junctions[trench.to],
@@ -62,22 +75,20 @@ fn trenches(plan: Plan) -> Sheet {
       grouped(segment.length),
       grouped(segment.price),
       "{served[trench.to]}",
-      applicants_at[trench.to].join(", "),
-    ])
+    ]
+
+    if has_phases { cells.push(schedule.name_of(schedule.phase_at[trench.to])) }
+    cells.push(applicants_at[trench.to].join(", "))
+    rows.push(cells)
   }
+
+  var header: List<Text> = ["Segment", "From", "To", "Surface", "Metres", "Rupees", "Serves"]
+  if has_phases { header.push("Phase") }
+  header.push("Applicants at its end")
 
   Sheet {
     title: "Trenches, outward from the main",
-    header: [
-      "Segment",
-      "From",
-      "To",
-      "Surface",
-      "Metres",
-      "Rupees",
-      "Serves",
-      "Applicants at its end",
-    ],
+    header,
     rows,
     alignments: [:left, :left, :left, :left, :right, :right, :right],
   }

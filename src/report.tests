@@ -1,8 +1,12 @@
+import ./budget { Budget }
 import ./helpers { random_town, sketch }
 import ./old_module { OldModule }
 import ./survey { Applicant, Survey }
 
-fn report_on(survey: Survey) -> Text { write(Design.of(survey)) }
+fn report_on(survey: Survey, budgets: List<Budget> = []) -> Text {
+  design = Design.of(survey)
+  write(design, Schedule.of(design.new_plan, budgets))
+}
 
 test "a report has the trenches, the other applicants, the lengths and both costs" {
   survey = sketch("M=N, N-A 10, N-X 8, X-A 3, X-B 3.5, B#C, D-E", "ABBMCDZ")
@@ -183,4 +187,22 @@ test "each applicant is printed where they belong, with the right reason" (seed:
   at_ends =
     printed_rows(report, "Trenches").flat_map(row => row[7..].map(name => "{name} {row[2]}"))
   expect at_ends.sorted() == on_trenches.sorted()
+}
+
+test "with budgets, each trench has its phase, and the heading counts those who get gas" {
+  survey = sketch("M=N, N-X 8, X-A 3, X-B 3.5, N-C 20, B#D", "ABBCMD")
+  report = report_on(survey, [Budget { amount: 5175 }, Budget { amount: 1350 }])
+  expect report.starts_with("""
+    Preliminary trench plan. Pipe sizes are left to the engineers.
+    Applicants connected: 5 of 6
+    Connected within the budgets: 4 of 6
+
+    Trenches, outward from the main
+    Segment  From      To  Surface  Metres    Rupees  Serves  Phase  Applicants at its end
+    NX       N (main)  X   earth      8.00  3,600.00       3  1
+    XA       X         A   earth      3.00  1,350.00       1  2      house 1
+    XB       X         B   earth      3.50  1,575.00       2  1      house 2, house 3
+    NC       N (main)  C   earth     20.00  9,000.00       1  later  house 4
+
+    """)
 }

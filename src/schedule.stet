@@ -25,6 +25,10 @@ pub fn Schedule.of(plan: Plan, budgets: [Budget]) -> Schedule {
 
 pub fn Schedule.later(self) -> Phase { @budgets.size + 1 }
 
+pub fn Schedule.name_of(self, phase: Phase) -> Text {
+  if phase == @later() { "later" } else { "{phase}" }
+}
+
 // Whether a junction has gas once all the budgets are spent.
 pub fn Schedule.has_gas(self, junction: Junction) -> Bool {
   @plan.survey.on_main[junction] or 0 < @phase_at[junction] < @later()
