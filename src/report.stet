@@ -1,5 +1,6 @@
 // Writes a Design, and the Schedule of its new plan, for people to read.
 import ./design { Design }
+import ./phase_sheets
 import ./plan { Plan }
 import ./schedule { Schedule }
 import ./serves
@@ -15,7 +16,7 @@ pub fn write(design: Design, schedule: Schedule) -> Text {
   claim result.contains(costs(design).text())
 
   plan = design.new_plan
-  sections: List<Text> = [
+  var sections: List<Text> = [
     heading(schedule),
     trenches(schedule).text(),
     on_the_main(plan).text(),
@@ -23,6 +24,11 @@ pub fn write(design: Design, schedule: Schedule) -> Text {
     lengths_by_surface(design).text(),
     costs(design).text(),
   ]
+
+  if not schedule.budgets.is_empty() {
+    sections.push(phase_sheets.phases(schedule).text())
+    sections.push(phase_sheets.metres_by_phase(schedule, design.rates).text())
+  }
 
   sections.filter(section => not section.is_empty()).join("\n")
 }

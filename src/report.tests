@@ -1,6 +1,6 @@
 import ./budget { Budget }
 import ./helpers { random_town, sketch }
-import ./old_module { OldModule }
+import ./old_module { Metres, OldModule, Rupees }
 import ./survey { Applicant, Survey }
 
 fn report_on(survey: Survey, budgets: List<Budget> = []) -> Text {
@@ -205,4 +205,59 @@ test "with budgets, each trench has its phase, and the heading counts those who 
     NC       N (main)  C   earth     20.00  9,000.00       1  later  house 4
 
     """)
+}
+
+type Budgets = List<u32> where 1 <= it.size <= 12
+
+fn town_with_budgets(seed: u64, amounts: Budgets) -> (Survey, List<Budget>) {
+  survey = random_town(seed, junction_count: 40, segment_count: 50, house_count: 30, longest: 99)
+
+  // A trench costs about a lakh, and a budget is up to about four.
+  budgets =
+    amounts.map(amount => Budget { amount: Rupees.units(Int(amount) * 999_983 % 40_000_000) })
+  (survey, budgets)
+}
+
+test "the phases' printed figures agree with the trenches' rows" (seed: u64, amounts: Budgets) {
+  (survey, budgets) = town_with_budgets(seed, amounts)
+  report = report_on(survey, budgets)
+  trenches = printed_rows(report, "Trenches")
+  names = List.filled_by(budgets.size, index => "{index + 1}") + ["later", "Total"]
+  var money = List<Text>(), metres = List<Text>(), left_over = 0
+  for index, name in names {
+    dug = trenches.filter(row => name == "Total" or row[7] == name)
+    (cost, served) = (Rupees.units(column_sum(dug, 5)), dug.sum(row => row.size - 8))
+    if budgets.get(index) is some(budget) {
+      left_over += budget.amount.units - cost.units
+      expect left_over >= 0
+      money.push("{name} {budget.amount} {cost} {Rupees.units(left_over)} {served}")
+    } else {
+      money.push("{name} {cost} {served}")
+    }
+
+    lengths =
+      OldModule.rates().map(rate => column_sum(dug.filter(row => row[3] == rate.surface), 4))
+    cells = (lengths + [column_sum(dug, 4)]).map(length => "{Metres.units(length)}")
+    metres.push("{name} {cells.join(" ")}")
+  }
+
+  expect printed_rows(report, "Phases").map(row => row.join(" ")) == money
+  expect printed_rows(report, "Metres by phase").map(row => row.join(" ")) == metres
+}
+
+test "budgets never change the whole plan" (seed: u64, amounts: Budgets) {
+  (survey, budgets) = town_with_budgets(seed, amounts)
+  (plain, phased) = (report_on(survey), report_on(survey, budgets))
+  expect printed_rows(phased, "Trenches").map(row => row[..7] + row[8..])
+    == printed_rows(plain, "Trenches")
+  for section in plain.split_text("\n\n") {
+    expect section.starts_with("Trenches") or phased.contains(section)
+  }
+}
+
+test "one more budget never changes an earlier phase" (seed: u64, amounts: Budgets) {
+  (survey, budgets) = town_with_budgets(seed, amounts)
+  before = Schedule.of(Design.of(survey).new_plan, budgets[..budgets.size - 1]).phase_at
+  after = Schedule.of(Design.of(survey).new_plan, budgets).phase_at
+  expect after.map(phase => min(phase, budgets.size)) == before
 }

@@ -3,7 +3,7 @@
 import ./budget { Budget }
 import ./choose
 import ./old_module { Rupees }
-import ./plan { Flaw, Plan }
+import ./plan { Flaw, Plan, Trench }
 import ./survey { Junction }
 
 // Phases are numbered from 1, and the number after the last budget's stands for `later`.
@@ -27,6 +27,10 @@ pub fn Schedule.later(self) -> Phase { @budgets.size + 1 }
 
 pub fn Schedule.name_of(self, phase: Phase) -> Text {
   if phase == @later() { "later" } else { "{phase}" }
+}
+
+pub fn Schedule.trenches_in(self, phase: Phase) -> List<Trench> {
+  @plan.trenches.filter(trench => @phase_at[trench.to] == phase)
 }
 
 // Whether a junction has gas once all the budgets are spent.

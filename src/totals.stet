@@ -1,14 +1,19 @@
-// Adds up a plan's metres and rupees, by surface and in all.
+// Adds up a plan's metres and rupees, by surface, by phase and in all.
 import ./design { Design, is_priced_by }
 import ./old_module { Metres, Rate, Rupees }
-import ./plan { Plan }
-import ./survey { Segment }
+import ./plan { Plan, Trench }
+import ./schedule { Phase, Schedule }
+import ./survey { Segment, Survey }
 
 pub data Total { length: Metres = 0, cost: Rupees = 0 }
 
 // The segments that a plan digs.
-pub spec fn dug(plan: Plan) -> [Segment] {
-  plan.trenches.map(trench => plan.survey.segments[trench.segment])
+pub spec fn dug(plan: Plan) -> [Segment] { segments_of(plan.survey, plan.trenches) }
+
+spec fn segments_of(survey: Survey, trenches: [Trench]) -> [Segment] {
+  require every trench in trenches { trench.segment < survey.segments.size }
+
+  trenches.map(trench => survey.segments[trench.segment])
 }
 
 pub spec fn centimetres(segments: [Segment]) -> Int {
@@ -25,26 +30,37 @@ pub fn in_all(plan: Plan) -> Total {
   claim result.length.units == centimetres(dug(plan))
   claim result.cost.units == paise(dug(plan)) and result.cost == plan.cost
 
-  add_up(plan, _ => true)
+  add_up(plan.survey, plan.trenches, _ => true)
 }
 
 pub fn on_surface(plan: Plan, surface: Str) -> Total {
   claim result.length.units == centimetres(of_surface(dug(plan), surface))
   claim result.cost.units == paise(of_surface(dug(plan), surface))
 
-  add_up(plan, segment => segment.surface == surface)
+  add_up(plan.survey, plan.trenches, segment => segment.surface == surface)
 }
 
-fn add_up(plan: Plan, is_chosen: fn(Segment) -> Bool) -> Total {
-  claim result.length.units == centimetres(dug(plan).filter(is_chosen))
-  claim result.cost.units == paise(dug(plan).filter(is_chosen))
+pub fn in_phase(schedule: Schedule, phase: Phase) -> Total {
+  add_up(schedule.plan.survey, schedule.trenches_in(phase), _ => true)
+}
+
+pub fn in_phase_on_surface(schedule: Schedule, phase: Phase, surface: Str) -> Total {
+  add_up(schedule.plan.survey, schedule.trenches_in(phase), segment => segment.surface == surface)
+}
+
+fn add_up(survey: Survey, trenches: [Trench], is_chosen: fn(Segment) -> Bool) -> Total {
+  proved require every trench in trenches { trench.segment < survey.segments.size }
+
+  spec segments = segments_of(survey, trenches)
+  claim result.length.units == centimetres(segments.filter(is_chosen))
+  claim result.cost.units == paise(segments.filter(is_chosen))
 
   var total = Total {}
-  for at, trench in plan.trenches {
-    invariant total.length.units == centimetres(dug(plan)[..at].filter(is_chosen))
-    invariant total.cost.units == paise(dug(plan)[..at].filter(is_chosen))
+  for at, trench in trenches {
+    invariant total.length.units == centimetres(segments[..at].filter(is_chosen))
+    invariant total.cost.units == paise(segments[..at].filter(is_chosen))
 
-    segment = plan.survey.segments[trench.segment]
+    segment = survey.segments[trench.segment]
     if not is_chosen(segment) { continue }
     total.length += segment.length
     total.cost += segment.price
