@@ -19,15 +19,12 @@ pub fn phases(schedule: Schedule) -> Sheet {
 
 fn phase_row(schedule: Schedule, phase: Phase) -> List<Text> {
   is_later = phase == schedule.later()
-  served = schedule.plan.survey.applicants.count(
-    applicant => schedule.phase_at[applicant.junction] == phase
-  )
   [
     schedule.name_of(phase),
     if is_later { "" } else { schedule.budgets[phase - 1].text() },
     grouped(totals.in_phase(schedule, phase).cost),
     if is_later { "" } else { grouped(schedule.left_over(phase)) },
-    "{served}",
+    "{schedule.applicants_in(phase).size}",
   ]
 }
 
@@ -65,4 +62,21 @@ fn framed(first: Str, take cells: List<Text>, last: Str) -> List<Text> {
   cells.insert(0, first)
   cells.push(last)
   cells
+}
+
+pub fn waiting(schedule: Schedule) -> Sheet {
+  survey = schedule.plan.survey
+  to_dig = totals.still_to_dig(schedule)
+  rows: List<List<Text>> = schedule.applicants_in(schedule.later()).map(applicant => [
+    applicant.name,
+    survey.junctions[applicant.junction],
+    grouped(to_dig[applicant.junction]),
+  ])
+
+  Sheet {
+    title: "Waiting for a later budget",
+    header: ["Applicant", "Junction", "Rupees still to dig"],
+    rows,
+    alignments: [:left, :left, :right],
+  }
 }

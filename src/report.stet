@@ -28,6 +28,7 @@ pub fn write(design: Design, schedule: Schedule) -> Text {
   if not schedule.budgets.is_empty() {
     sections.push(phase_sheets.phases(schedule).text())
     sections.push(phase_sheets.metres_by_phase(schedule, design.rates).text())
+    sections.push(phase_sheets.waiting(schedule).text())
   }
 
   sections.filter(section => not section.is_empty()).join("\n")

@@ -261,3 +261,27 @@ test "one more budget never changes an earlier phase" (seed: u64, amounts: Budge
   after = Schedule.of(Design.of(survey).new_plan, budgets).phase_at
   expect after.map(phase => min(phase, budgets.size)) == before
 }
+
+test "those who wait are listed with their paths' later trenches" (seed: u64, amounts: Budgets) {
+  (survey, budgets) = town_with_budgets(seed, amounts)
+  report = report_on(survey, budgets)
+  trenches = printed_rows(report, "Trenches")
+  var waiting = List<Text>()
+  for applicant in survey.applicants {
+    home = survey.junctions[applicant.junction]
+    var junction = home, to_dig = 0
+    while trenches.first_where(row => row[2] == junction) is some(row) {
+      if row[7] == "later" { to_dig += hundredths(row[5]) }
+      junction = row[1]
+    }
+
+    if to_dig > 0 {
+      waiting.push("{applicant.name} {home} {Rupees.units(to_dig)}")
+    }
+  }
+
+  expect printed_rows(report, "Waiting").map(row => row.join(" ")) == waiting
+  expect report.contains("Waiting") == not waiting.is_empty()
+  with_gas = 30 - waiting.size - printed_rows(report, "Not connected").size
+  expect report.contains("Connected within the budgets: {with_gas} of 30\n")
+}

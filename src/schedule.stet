@@ -4,7 +4,7 @@ import ./budget { Budget }
 import ./choose
 import ./old_module { Rupees }
 import ./plan { Flaw, Plan, Trench }
-import ./survey { Junction }
+import ./survey { Applicant, Junction }
 
 // Phases are numbered from 1, and the number after the last budget's stands for `later`.
 pub type Phase = Size
@@ -31,6 +31,11 @@ pub fn Schedule.name_of(self, phase: Phase) -> Text {
 
 pub fn Schedule.trenches_in(self, phase: Phase) -> List<Trench> {
   @plan.trenches.filter(trench => @phase_at[trench.to] == phase)
+}
+
+// The applicants whom a phase's trenches connect, in application order.
+pub fn Schedule.applicants_in(self, phase: Phase) -> List<Applicant> {
+  @plan.survey.applicants.filter(applicant => @phase_at[applicant.junction] == phase)
 }
 
 // Whether a junction has gas once all the budgets are spent.

@@ -48,6 +48,19 @@ pub fn in_phase_on_surface(schedule: Schedule, phase: Phase, surface: Str) -> To
   add_up(schedule.plan.survey, schedule.trenches_in(phase), segment => segment.surface == surface)
 }
 
+// For each junction, the cost of the `later` trenches on its path to the main.
+pub fn still_to_dig(schedule: Schedule) -> List<Rupees> {
+  survey = schedule.plan.survey
+  var to_dig = List<Rupees>.filled(survey.junctions.size, 0)
+  for trench in schedule.plan.trenches {
+    is_later = schedule.phase_at[trench.to] == schedule.later()
+    price: Rupees = if is_later { survey.segments[trench.segment].price } else { 0 }
+    to_dig[trench.to] = to_dig[trench.from] + price
+  }
+
+  to_dig
+}
+
 fn add_up(survey: Survey, trenches: [Trench], is_chosen: fn(Segment) -> Bool) -> Total {
   proved require every trench in trenches { trench.segment < survey.segments.size }
 
