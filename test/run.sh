@@ -22,6 +22,12 @@ expect_text() {
 expect_exit 0 "$PROGRAM" "$example/streets.csv" "$example/applicants.csv"
 diff "$example/plan.txt" out
 
+expect_exit 0 "$PROGRAM" --budget 1,00,000 "$example/streets.csv" "$example/applicants.csv" --budget=205000
+diff "$example/phases.txt" out
+
+expect_exit 2 "$PROGRAM" "$example/streets.csv" "$example/applicants.csv" --budget ''
+expect_text err budget
+
 expect_exit 1 "$PROGRAM" "$example/applicants.csv" "$example/streets.csv"
 expect_text err 'no column is named segment'
 
