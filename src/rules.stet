@@ -73,12 +73,12 @@ pub proof fn each_segment_is_charged_once(plan: Plan) { claim has_no_segment_twi
 
 // The rest are the lemmas that those proofs use.
 
-spec fn is_tree(survey: Survey, trenches: [Trench]) -> Bool {
+pub spec fn is_tree(survey: Survey, trenches: [Trench]) -> Bool {
   grows_from_main(survey, trenches)
     and every trench in trenches { follows_open_street(survey, trench) }
 }
 
-proof fn path_is_dug(survey: Survey, trenches: [Trench], junction: Int) {
+pub proof fn path_is_dug(survey: Survey, trenches: [Trench], junction: Int) {
   require is_tree(survey, trenches), has_gas(survey, trenches, junction)
   claim is_dug_path(survey, trenches, path_to(trenches, junction), junction)
 
@@ -103,7 +103,7 @@ proof fn follows_the_flow(survey: Survey, trenches: [Trench], steps: [Trench], e
   }
 }
 
-proof fn path_ends_with(survey: Survey, trenches: [Trench], at: Int) {
+pub proof fn path_ends_with(survey: Survey, trenches: [Trench], at: Int) {
   require is_tree(survey, trenches), 0 <= at < trenches.size
   claim path_to(trenches, trenches[at].to) == path_to(trenches, trenches[at].from) + [trenches[at]]
 

@@ -3,7 +3,7 @@
 import ./budget { Budget }
 import ./choose
 import ./old_module { Rupees }
-import ./plan { Flaw, Plan, Trench }
+import ./plan { Flaw, Plan, Trench, charge }
 import ./survey { Applicant, Junction }
 
 // Phases are numbered from 1, and the number after the last budget's stands for `later`.
@@ -15,9 +15,48 @@ pub type Schedule {
   // For each junction, the phase of the trench that ends there, or 0 if none does.
   pub readonly phase_at: List<Phase>,
 }
+  claim gives_each_trench_a_phase(@plan, @phase_at, @budgets.size + 1)
+  claim every trench in @plan.trenches { @phase_at[trench.from] <= @phase_at[trench.to] }
+  claim every at, trench in @plan.trenches {
+    is_needed_in_phase(@plan, @phase_at, at + 1, trench.to)
+  }
+  claim every phase in 0..=@budgets.size {
+    spent_by(@plan, @phase_at, phase) <= sanctioned_by(@budgets, phase)
+  }
+
+spec fn gives_each_trench_a_phase(plan: Plan, phase_at: [Phase], later: Int) -> Bool {
+  phase_at.size == plan.survey.junctions.size and every junction, phase in phase_at {
+    phase <= later and (phase > 0) == any trench in plan.trenches { trench.to == junction }
+  }
+}
+
+pub spec fn phase_of(phase_at: [Phase], junction: Int) -> Int { phase_at.get(junction) else 0 }
+
+// The junction has an applicant, or feeds a trench of its own phase among those from `first` on.
+pub spec fn is_needed_in_phase(plan: Plan, phase_at: [Phase], first: Size, junction: Int) -> Bool {
+  (any applicant in plan.survey.applicants { applicant.junction == junction })
+    or any at in first..plan.trenches.size {
+      plan.trenches[at].from == junction
+        and phase_of(phase_at, plan.trenches[at].to) == phase_of(phase_at, junction)
+    }
+}
+
+// These two are in paise, and count a phase and all those before it.
+pub spec fn spent_by(plan: Plan, phase_at: [Phase], phase: Int) -> Int {
+  plan.trenches
+    .filter(trench => phase_of(phase_at, trench.to) <= phase)
+    .sum(trench => charge(plan.survey, trench).units)
+}
+
+pub spec fn sanctioned_by(budgets: [Budget], phase: Int) -> Int {
+  require 0 <= phase <= budgets.size
+
+  budgets[..phase].sum(budget => budget.amount.units)
+}
 
 pub fn Schedule.of(plan: Plan, budgets: [Budget]) -> Schedule {
   from plan
+  claim if succeeds { identical(result.plan, plan) and result.budgets == budgets }
 
   last = budgets.last() else return Schedule.all_later(plan)
   Schedule.of(plan, budgets[..budgets.size - 1]).with_budget(last)
@@ -46,11 +85,16 @@ pub fn Schedule.has_gas(self, junction: Junction) -> Bool {
 // What remains, at the end of a phase, of its budget and the earlier ones.
 pub fn Schedule.left_over(self, phase: Phase) -> Rupees {
   require phase <= @budgets.size
+  claim result.units == sanctioned_by(@budgets, phase) - spent_by(@plan, @phase_at, phase)
+  claim result >= 0
 
   balance(@plan, @budgets, @phase_at, phase)
 }
 
 fn balance(plan: Plan, budgets: [Budget], phase_at: [Phase], phase: Phase) -> Rupees {
+  require phase <= budgets.size
+  claim result.units == sanctioned_by(budgets, phase) - spent_by(plan, phase_at, phase)
+
   dug = plan.trenches.filter(trench => phase_at[trench.to] <= phase)
   spent: Rupees = dug.sum(trench => plan.survey.segments[trench.segment].price)
   sanctioned: Rupees = budgets[..phase].sum(budget => budget.amount)
@@ -89,6 +133,7 @@ fn Schedule.checked(
   take phase_at: List<Phase>,
 ) -> Schedule {
   from plan
+  proved require gives_each_trench_a_phase(plan, phase_at, budgets.size + 1)
 
   if plan.trenches.any(trench => phase_at[trench.from] > phase_at[trench.to]) {
     fail Flaw.phase_cut_off
@@ -104,9 +149,17 @@ fn Schedule.checked(
 
 // Whether each trench ends at an applicant, or feeds another trench of its own phase.
 fn has_no_dead_end(plan: Plan, phase_at: [Phase]) -> Bool {
+  claim if result {
+    every at, trench in plan.trenches { is_needed_in_phase(plan, phase_at, at + 1, trench.to) }
+  }
+
   var needs_gas = List.filled(phase_at.size, false)
   for applicant in plan.survey.applicants { needs_gas[applicant.junction] = true }
-  for trench in reverse plan.trenches {
+  for at, trench in reverse plan.trenches {
+    invariant every junction in 0..needs_gas.size {
+      if needs_gas[junction] { is_needed_in_phase(plan, phase_at, at, junction) }
+    }
+
     if not needs_gas[trench.to] { return false }
     if phase_at[trench.from] == phase_at[trench.to] { needs_gas[trench.from] = true }
   }
