@@ -79,7 +79,7 @@ pub proof fn one_more_budget_changes_no_phase(plan: Plan, budgets: [Budget], jun
 
 // The rest are the lemmas that those proofs use.
 
-proof fn charges_add_up(schedule: Schedule, phase: Int) {
+pub proof fn charges_add_up(schedule: Schedule, phase: Int) {
   require phase >= 0
   claim charged_by(schedule, phase) == spent_by(schedule.plan, schedule.phase_at, phase)
 

@@ -1,10 +1,31 @@
 // The tables that the report only has if there are budgets.
 import ./old_module { Rate }
-import ./schedule { Phase, Schedule }
-import ./sheet { Sheet, grouped }
-import ./totals
+import ./phase_rules { charged_by, cost_of }
+import ./rules { path_to }
+import ./schedule { Phase, Schedule, names_phase, sanctioned_by }
+import ./sheet { Sheet, grouped, shows }
+import ./survey { Segment }
+import ./totals { Total, centimetres, dug, dug_in, of_surface, put_off }
 
 pub fn phases(schedule: Schedule) -> Sheet {
+  spec later = schedule.budgets.size + 1
+  claim result.rows.size == later + 1
+  claim every row in 0..later {
+    names_phase(result.cell(row, "Phase"), schedule, row + 1)
+      and shows(result.cell(row, "Rupees"), cost_of(schedule, row + 1))
+  }
+
+  claim every row, budget in schedule.budgets {
+    shows(result.cell(row, "Budget"), budget.amount.units)
+      and shows(
+        result.cell(row, "Left over"),
+        sanctioned_by(schedule.budgets, row + 1) - charged_by(schedule, row + 1),
+      )
+  }
+
+  claim result.cell(later, "Phase") == "Total".bytes
+    and shows(result.cell(later, "Rupees"), schedule.plan.cost.units)
+
   var rows = List.filled_by(schedule.later(), row => phase_row(schedule, row + 1))
   served =
     schedule.plan.survey.applicants.count(applicant => schedule.phase_at[applicant.junction] > 0)
@@ -18,6 +39,11 @@ pub fn phases(schedule: Schedule) -> Sheet {
 }
 
 fn phase_row(schedule: Schedule, phase: Phase) -> List<Text> {
+  claim if phase <= schedule.budgets.size {
+    shows(result[3].bytes, sanctioned_by(schedule.budgets, phase) - charged_by(schedule, phase))
+  }
+
+  proof phase_rules.charges_add_up(schedule, phase)
   is_later = phase == schedule.later()
   [
     schedule.name_of(phase),
@@ -28,7 +54,27 @@ fn phase_row(schedule: Schedule, phase: Phase) -> List<Text> {
   ]
 }
 
+// After its name, the row has the metres of these segments in each surface, and then in all.
+spec fn shows_metres(cells: [Text], rates: [Rate], segments: [Segment]) -> Bool {
+  cells.size == rates.size + 2
+    and shows(cells[rates.size + 1].bytes, centimetres(segments))
+    and every at, rate in rates {
+      shows(cells[at + 1].bytes, centimetres(of_surface(segments, rate.surface)))
+    }
+}
+
 pub fn metres_by_phase(schedule: Schedule, rates: [Rate]) -> Sheet {
+  spec later = schedule.budgets.size + 1
+  claim result.rows.size == later + 1 and result.header.size == rates.size + 2
+  claim every at, rate in rates { result.header[at + 1] == rate.surface }
+  claim every row in 0..later {
+    names_phase(result.cell(row, "Phase"), schedule, row + 1)
+      and shows_metres(result.rows[row], rates, dug_in(schedule, row + 1))
+  }
+
+  claim result.cell(later, "Phase") == "Total".bytes
+    and shows_metres(result.rows[later], rates, dug(schedule.plan))
+
   var rows = List.filled_by(
     schedule.later(),
     row => metres_row(
@@ -54,7 +100,7 @@ pub fn metres_by_phase(schedule: Schedule, rates: [Rate]) -> Sheet {
   }
 }
 
-fn metres_row(name: Str, by_surface: [totals.Total], in_all: totals.Total) -> List<Text> {
+fn metres_row(name: Str, by_surface: [Total], in_all: Total) -> List<Text> {
   framed(name, by_surface.map(total => grouped(total.length)), grouped(in_all.length))
 }
 
@@ -65,6 +111,20 @@ fn framed(first: Str, take cells: List<Text>, last: Str) -> List<Text> {
 }
 
 pub fn waiting(schedule: Schedule) -> Sheet {
+  spec plan = schedule.plan
+  spec left_waiting = plan.survey.applicants.filter(
+    applicant => schedule.phase_at[applicant.junction] > schedule.budgets.size
+  )
+  claim result.rows.size == left_waiting.size
+  claim every row, applicant in left_waiting {
+    result.cell(row, "Applicant") == applicant.name.bytes
+      and result.cell(row, "Junction") == plan.survey.junctions[applicant.junction].bytes
+      and shows(
+        result.cell(row, "Rupees still to dig"),
+        put_off(schedule, path_to(plan.trenches, applicant.junction)),
+      )
+  }
+
   survey = schedule.plan.survey
   to_dig = totals.still_to_dig(schedule)
   rows: List<List<Text>> = schedule.applicants_in(schedule.later()).map(applicant => [

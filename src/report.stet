@@ -2,7 +2,7 @@
 import ./design { Design }
 import ./phase_sheets
 import ./plan { Plan }
-import ./schedule { Schedule }
+import ./schedule { Schedule, names_phase }
 import ./serves
 import ./sheet { Sheet, grouped, shows }
 import ./survey { Segment }
@@ -14,6 +14,11 @@ pub fn write(design: Design, schedule: Schedule) -> Text {
   claim result.contains(unconnected(design.new_plan).text())
   claim result.contains(lengths_by_surface(design).text())
   claim result.contains(costs(design).text())
+  claim if not schedule.budgets.is_empty() {
+    result.contains(phase_sheets.phases(schedule).text())
+      and result.contains(phase_sheets.metres_by_phase(schedule, design.rates).text())
+      and result.contains(phase_sheets.waiting(schedule).text())
+  }
 
   plan = design.new_plan
   var sections: List<Text> = [
@@ -30,6 +35,12 @@ pub fn write(design: Design, schedule: Schedule) -> Text {
     sections.push(phase_sheets.metres_by_phase(schedule, design.rates).text())
     sections.push(phase_sheets.waiting(schedule).text())
   }
+
+  joined(sections)
+}
+
+fn joined(sections: [Text]) -> Text {
+  claim every section in sections { result.contains(section) }
 
   sections.filter(section => not section.is_empty()).join("\n")
 }
@@ -63,6 +74,12 @@ fn trenches(schedule: Schedule) -> Sheet {
       and shows(result.cell(row, "Metres"), segment.length.units)
       and shows(result.cell(row, "Rupees"), segment.price.units)
       and result.cell(row, "Serves") == signed_decimal(serves.houses_served(plan, trench))
+  }
+
+  claim if not schedule.budgets.is_empty() {
+    every row, trench in plan.trenches {
+      names_phase(result.cell(row, "Phase"), schedule, schedule.phase_at[trench.to])
+    }
   }
 
   survey = schedule.plan.survey

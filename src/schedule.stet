@@ -64,7 +64,13 @@ pub fn Schedule.of(plan: Plan, budgets: [Budget]) -> Schedule {
 
 pub fn Schedule.later(self) -> Phase { @budgets.size + 1 }
 
+pub spec fn names_phase(cell: [u8], schedule: Schedule, phase: Int) -> Bool {
+  cell == if phase <= schedule.budgets.size { signed_decimal(phase) } else { "later".bytes }
+}
+
 pub fn Schedule.name_of(self, phase: Phase) -> Text {
+  claim if phase <= @later() { names_phase(result.bytes, self, phase) }
+
   if phase == @later() { "later" } else { "{phase}" }
 }
 
