@@ -6,7 +6,8 @@ The team's old C module, in legacy/, prices each street segment by its surface a
 houses one at a time, in application order. This command starts from that plan. It removes a branch,
 or up to four neighboring ones, finds the cheapest way to reconnect them, and repeats that until
 nothing more is saved. It prints the trenches, who can't be connected and why, the lengths by
-surface and both costs. Pipe sizes are left to the engineers.
+surface and both costs. Pipe sizes are left to the engineers. Given budgets, it also says which
+trenches to dig with each.
 
 **The rates in legacy/mainext.c are placeholders.** See [NOTES.md](NOTES.md).
 
@@ -43,10 +44,40 @@ forbidden. The open one can still be dug, so list each street once.
 
 It exits with 0 if it printed a plan, even one that can't connect everyone, 1 for a mistake in an
 input, 2 for a wrong command line or a file that can't be read, 3 if the output was lost, and 4 if
-a plan or a price failed its checks, which would be a bug.
+a plan, a phase or a price failed its checks, which would be a bug.
 
 A grid of 2,000 segments takes under a second, 10,000 about 5, 20,000 about 15, and 50,000 about 90.
 A long, narrow area that's fed from one end can take four times as long.
+
+## Budgets
+Give `--budget RUPEES` once for each phase, up to twelve times, before or after the files. An amount
+is zero or more and below 1,000 crore, with at most two decimal places. It has no commas, or has them
+where the report would.
+
+    tmp/main example/streets.csv example/applicants.csv --budget 1,00,000 --budget 2,05,000
+
+That prints [example/phases.txt](example/phases.txt). It's the same plan, with a phase for each
+trench, each phase's metres by surface, and these tables:
+
+    Phases
+    Phase       Budget       Rupees  Left over  Applicants
+    1      1,00,000.00    59,000.00  41,000.00           1
+    2      2,05,000.00  2,40,000.00   6,000.00           3
+    later               1,13,250.00                      1
+    Total               4,12,250.00                      5
+
+    Waiting for a later budget
+    Applicant  Junction  Rupees still to dig
+    Sharma     School            1,13,250.00
+
+A phase spends its budget, and what earlier ones left over, on whole trenches of the plan. It connects
+as many more applicants as any choice could, as cheaply as it can. A tie goes to the choice with the
+earliest applicant whom the other leaves out. **A phase doesn't look ahead,** so two budgets may
+connect fewer than one budget of their sum. Trenches that no phase digs are `later`. "Rupees still to
+dig" is the cost of those on an applicant's path, which neighbors may share.
+
+With 5,000 segments and 2,000 applicants, five budgets add about 0.2 seconds. With 50,000 and 20,000,
+all equally long, twelve add 20 to 100 seconds.
 
 ## What's checked, proved and tested
 **Both plans are checked on every run,** and nothing is printed if one fails. It's proved
@@ -60,8 +91,20 @@ It's also checked on every run that the new plan costs no more than the old one,
 module's own total is right, and that each segment's surface has exactly one rate, and its price is
 its length at that rate (src/design.stet).
 
+**Each phase is checked on every run** too. It's proved (src/schedule.stet, src/phase_rules.stet) that
+in any phases that pass:
+- By the end of each, no more has been spent than the budgets so far.
+- Each trench of the plan is in one phase or in `later`, and their costs add up to the plan's.
+- By the end of each, dug trenches lead from the main to every dug trench, and each is on the path of
+  an applicant who's already connected.
+- One more budget at the end changes no earlier phase.
+
+Phases that dug nothing would meet all that. **That a phase makes the best choice is only tested,**
+ties included, against trying every set of trenches in small towns, and on one large colony.
+
 **The report's figures are proved as far as its cells,** given those checks (src/report.stet,
-src/serves.stet, src/totals.stet, src/sheet.stet). Leaving out the commas in numbers:
+src/serves.stet, src/totals.stet, src/phase_sheets.stet, src/sheet.stet). Leaving out the commas in
+numbers:
 - Each trench of the new plan has one row, with its segment's name, ends, surface, metres and price.
 - Serves is the number of applicants whose path to the main has that trench. So it's never 0, or
   less than that of a trench that it feeds.
@@ -70,9 +113,13 @@ src/serves.stet, src/totals.stet, src/sheet.stet). Leaving out the commas in num
 - A trench's rupees, and a surface's, are exactly its metres at the rate that's printed.
 - The costs are the two plans' own, and the saving is their difference.
 - "Not connected" names just the new plan's unconnected applicants.
+- With budgets, each trench's row has its phase. Each phase's rows have its budget, what's left over,
+  and its trenches' rupees and metres by surface. The `Total` rows have the whole plan's.
+- "Waiting for a later budget" names, in order, just the applicants at the ends of `later` trenches,
+  with their junctions and the cost of the `later` trenches on their paths.
 
-It's only tested that the report is of the two files that were named, that its cells are laid out
-rightly as text, and that nothing else is printed.
+It's only tested that the report is of the two files and the budgets that were given, that its cells
+are laid out rightly as text, and that nothing else is printed.
 
 **Of the rerouting,** it's only proved that it stops after a pass, with groups of up to four, in
 which no attempt reported a change. A pass that tried nothing would meet that, so no saving is
@@ -82,12 +129,14 @@ cheapest connection, and that rerouting a finished plan changes nothing.
 **The rest is only tested:**
 - Reading the files, including finding ditto marks, and which names are the same junction or differ
   only in capitals. Every proof starts from what was read.
+- Reading the budgets.
 - The C module's rates, and that its plan is the house-by-house one, which is compared with a plain
   model.
 - That the searches end, and find plans that pass the checks. The rerouting is compared with trying
   every set of streets in small towns.
-- In the report, where the commas go, the count of those connected, the applicants at a trench's end
-  or on the main, and the junction and the reason of those who aren't connected.
+- In the report, where the commas go, the counts of those connected in the heading and in each phase,
+  the applicants at a trench's end or on the main, and the junction and the reason of those who aren't
+  connected.
 
 Tests read the printed report back in random towns, and a script checks a large one against its
 input.
