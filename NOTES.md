@@ -1,7 +1,12 @@
 # Notes
 
 ## Open questions
-None. The owner has settled these:
+**What should happen if the first budget can't pay for the promised applicants' trenches?** The ticket
+doesn't say. Digging them anyway would break rule 13, and putting some off would break rule 17. So for
+now the run is refused, even if later budgets would make up the rest. It exits with 1, prints no plan,
+and says what those trenches cost. The team can then raise that budget, or take back a promise.
+
+The owner has settled these:
 - **The five rates in legacy/mainext.c stand,** and README.md keeps its warning about them. A price
   is exactly length times rate, so rule 7 stands.
 - **The plan goes by money, not metres.** It may dig more earth to spare concrete.
@@ -36,7 +41,11 @@ None. The owner has settled these:
     phase. Without a budget, the report has nothing about phases.
 16. A phase connects as many more applicants as any choice of the plan's trenches that its money
     covers. Of those choices it takes the cheapest, and then the one with the earliest applicant whom
-    only one of them connects.
+    only one of them connects. Phase 1 only has the choices that keep rule 17.
+17. Phase 1 connects every promised applicant who isn't on the main or under "Not connected". No
+    report lists a promised applicant as waiting for a later budget.
+18. Promises never change the whole plan. With no budget, or if the only promises are to applicants on
+    the main or under "Not connected", they don't change the report.
 
 ## Other rules
 - A trench covers a whole segment. The service pipe from a junction to a house isn't priced.
@@ -52,7 +61,7 @@ None. The owner has settled these:
   quotes or its number of cells.
 - A row whose cells are all empty or only spaces is skipped, however many it has, even above the
   header. Line numbers still count it. A row with anything in any cell, even an ignored one, is read.
-- Names are case-sensitive. Headers, surfaces and statuses aren't.
+- Names are case-sensitive. Headers, surfaces, statuses and promises aren't.
 - Two names are the same if they differ only in the kind or number of spaces between their words, in
   invisible characters, or in whether a letter and its mark are one character or two, as ज़ can be.
   A junction is printed as it was first written.
