@@ -31,7 +31,7 @@ data StreetRow {
   status: Text,
 }
 
-data ApplicantRow { applicant: Name, junction: Name }
+data ApplicantRow { applicant: Name, junction: Name, promised: Text = "" }
 
 StreetRow is csv.Csv
 ApplicantRow is csv.Csv
@@ -86,7 +86,7 @@ BadRow is Shown {
   fn text(self) -> Text { "{@problem}, on line {@line}" }
 }
 
-const trimmed = csv.RecordOptions { trim_cells: true }
+const row_options = csv.RecordOptions { trim_cells: true, allow_missing: ["promised"] }
 
 // Turns a file as people write it into one that the CSV reader takes, with the same line numbers.
 fn tidied<Row: csv.Csv>(text: Str) -> Text {
@@ -173,7 +173,7 @@ fn with_exact_header<Row: csv.Csv>(text: Str) -> Text {
   used = csv.column_names<Row>()
   headings = header.row.map(heading => unicode.trim(heading).lower_ascii())
   for column in used {
-    if not headings.has(column) {
+    if not headings.has(column) and not row_options.allow_missing.has(column) {
       fail BadRow { line: header.line, problem: "no column is named {column}" }
     }
   }
@@ -192,7 +192,7 @@ fn read_segments(text: Str, edit junctions: Junctions) -> List<Segment> {
   var rows = csv.named_reader(tidy, ','), segments = List<Segment>(), names = Set<NameKey>()
   var total_paise = 0
   while rows.next() {
-    row = rows.decode<StreetRow>(trimmed)
+    row = rows.decode<StreetRow>(row_options)
     line = rows.line
     status = status_of(row.status, line)
     if not names.add(key_of(row.segment)) {
@@ -248,7 +248,7 @@ fn read_applicants(text: Str, edit junctions: Junctions) -> List<Applicant> {
   tidy = tidied<ApplicantRow>(text)
   var rows = csv.named_reader(tidy, ','), applicants = List<Applicant>(), names = Set<NameKey>()
   while rows.next() {
-    row = rows.decode<ApplicantRow>(trimmed)
+    row = rows.decode<ApplicantRow>(row_options)
     if not names.add(key_of(row.applicant)) {
       fail BadRow { line: rows.line, problem: "applicant {row.applicant} is listed twice" }
     }
@@ -256,8 +256,17 @@ fn read_applicants(text: Str, edit junctions: Junctions) -> List<Applicant> {
     applicants.push(Applicant {
       name: unicode.trim(row.applicant),
       junction: junctions.number(row.junction),
+      is_promised: is_promise(row.promised, rows.line),
     })
   }
 
   applicants
+}
+
+fn is_promise(cell: Str, line: Size) -> Bool {
+  match cell.lower_ascii() {
+    "yes" => true
+    "no" | "" => false
+    else => fail BadRow { line, problem: "promised: must be yes, no or empty" }
+  }
 }

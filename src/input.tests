@@ -6,6 +6,7 @@ import ./old_module { Metres }
 const header = "segment,from,to,length_m,surface,status\n"
 const streets = header + "S1,M,N,50,bitumen,main\nS2,N,A,12.5,earth,open\n"
 const nobody = "applicant,junction\n"
+const promises = "applicant,junction,promised\n"
 
 test "segments are priced, and junctions are numbered" {
   survey = read_survey(streets, nobody + "Asha,A\nRavi,Z\n")
@@ -323,7 +324,7 @@ fn with_other_columns(text: Str, edit rng: random.Rng) -> Text {
 
 test "other columns change nothing, whatever they're called and wherever they are" (seed: u64) {
   var rng = random.new(seed)
-  applicants = nobody + "Asha,A\nRavi,Z\n"
+  applicants = each(nobody + "Asha,A\nRavi,Z\n", promises + "Asha,A,yes\nRavi,Z,\n")
   expect read_survey(
     with_other_columns(streets, edit rng),
     with_other_columns(applicants, edit rng),
@@ -356,7 +357,7 @@ fn any_spaces(edit rng: random.Rng) -> Text {
 
 test "spaces around any cell change nothing" (seed: u64) {
   var rng = random.new(seed)
-  applicants = nobody + "\"Rao, K\",A\nRavi,Z\n"
+  applicants = each(nobody + "\"Rao, K\",A\nRavi,Z\n", promises + "Rao,A,yes\nDas,A,no\nRavi,Z,\n")
   expect read_survey(padded(streets, edit rng), padded(applicants, edit rng))
     == read_survey(streets, applicants)
 }
@@ -509,6 +510,38 @@ test "a mistake is reported on its own line, below a heading that takes two" {
 test "nobody applies twice" {
   expect refusal(streets, nobody + "Asha,A\nAsha,N")
     == "applicants: applicant Asha is listed twice, on line 3"
+}
+
+fn promised_in(applicants_csv: Str) -> List<Bool> {
+  read_survey(streets, applicants_csv).applicants.map(applicant => applicant.is_promised)
+}
+
+test "a promise is yes, no or empty, in any capitals" {
+  expect promised_in(promises + "Asha,A,{each("yes", "YES", "yEs")}\nRavi,A,") == [true, false]
+  expect promised_in(promises + "Asha,A,{each("no", "NO", "nO", " ", "\"\"")}") == [false]
+}
+
+test "without the column, nobody is promised" {
+  expect promised_in(nobody + "Asha,A") == [false]
+  expect promised_in("applicant,junction,promised by\nAsha,A,yes") == [false]
+}
+
+test "any other promise is refused, with its line" {
+  cell = each("y", "true", "1", "0", "-", "yes.", "y es", "by March", "\"yes,\nMarch\"")
+  expect refusal(streets, promises + "Asha,A,yes\n,,\nRavi,{each("A", "M", "Z")},{cell}")
+    == "applicants: promised: must be yes, no or empty, on line 4"
+}
+
+test "the heading promised may be anywhere, in any capitals, but only once" {
+  heading = each("promised", "PROMISED", " Promised\u{a0}")
+  expect promised_in("{heading},applicant,junction\nyes,Asha,A\n,Ravi,A") == [true, false]
+  expect refusal(streets, "applicant,promised,junction,{heading}\n{each("", "Asha,yes,A,yes")}")
+    == "applicants: two columns have the same name, on line 1"
+}
+
+test "among the streets, promised is just another column" {
+  with_notes = "promised,promised,{header}by March,,S1,M,N,50,bitumen,main"
+  expect refusal(with_notes, nobody) == "accepted"
 }
 
 test "a damaged file is read or refused, and never panics" (position: u16, new_byte: u8?) {

@@ -15,7 +15,7 @@ import ./schedule { Schedule }
 // connecting each house in turn.
 data Options {
   streets: cli.File,     // CSV with the columns segment, from, to, length_m, surface and status
-  applicants: cli.File,  // CSV with the columns applicant and junction, in application order
+  applicants: cli.File,  // CSV in application order, with applicant, junction and maybe promised
   budgets: Budgets,      // the money for one phase, of up to twelve
 }
 

@@ -511,3 +511,26 @@ test "those on the main or cut off are in no phase, and aren't waiting" {
 
     """
 }
+
+const clinic = """
+  segment,from,to,length_m,surface,status
+  Main Rd,Depot,Chowk,100.00,bitumen,main
+  Clinic Rd,Chowk,Clinic,100.00,gravel,open
+  Well Lane,Depot,Well,100.00,earth,open
+  Tank Lane,Well,Tank,60.00,earth,open
+
+  """
+
+test "a promise that isn't yes or no is refused, with or without a budget" {
+  applicants_csv = "applicant,junction,promised\nIyer,Well,no\nHealth Centre,Clinic,by March\n"
+  line = "streets.csv applicants.csv" + each("", " --budget 1,00,000")
+  expect run_line(line, clinic, applicants_csv) == 1 and Stdout.out == ""
+  expect Log.lines == ["trenches: applicants.csv: promised: must be yes, no or empty, on line 3"]
+}
+
+test "two columns of promises are refused" {
+  applicants_csv = "applicant,promised,junction,promised\nHealth Centre,yes,Clinic,no\n"
+  expect run_line("streets.csv applicants.csv --budget 1,00,000", clinic, applicants_csv) == 1
+  expect Stdout.out == ""
+  expect Log.lines == ["trenches: applicants.csv: two columns have the same name, on line 1"]
+}

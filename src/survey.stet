@@ -24,7 +24,7 @@ pub fn Segment.other_end(self, end: Junction) -> Junction {
   if end == @from { @to } else { @from }
 }
 
-pub data Applicant { name: Text, junction: Junction }
+pub data Applicant { name: Text, junction: Junction, is_promised: Bool = false }
 
 pub type Survey {
   pub readonly junctions: List<Text>,
