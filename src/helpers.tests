@@ -127,11 +127,21 @@ pub fn random_tree(seed: u64, segment_count: Size, house_count: Size, longest: S
   input.read_survey(streets_csv, applicants_csv)
 }
 
+// The same town, with the applicants at these positions promised.
+pub fn with_promises(survey: Survey, positions: [u8]) -> Survey {
+  var applicants = survey.applicants
+  for at in positions { applicants[Int(at) % applicants.size].is_promised = true }
+  Survey.new(survey.junctions, survey.segments, applicants)
+}
+
 // Tries every set of the plan's remaining trenches, and returns which junctions have gas after the
-// one that the rules for a phase prefer.
-pub fn model_phase(plan: Plan, had_gas: [Bool], paise: Int) -> List<Bool> {
+// one that the rules for a phase prefer. It's none if no set that's affordable keeps the promises.
+pub fn model_phase(plan: Plan, had_gas: [Bool], paise: Int) -> List<Bool>? {
   remaining = plan.trenches.filter(trench => not had_gas[trench.to])
-  var best = copy had_gas, best_rank = (Int.min_value(), 0, List<Bool>())
+  promised = plan.survey.applicants.filter(
+    applicant => applicant.is_promised and not plan.unconnected.has(applicant)
+  )
+  var best: List<Bool>? = none, best_rank = (Int.min_value(), 0, List<Bool>())
   for bits in 0..1 << remaining.size {
     var has_gas = copy had_gas, cost = 0
     for index, trench in remaining {
@@ -144,6 +154,7 @@ pub fn model_phase(plan: Plan, had_gas: [Bool], paise: Int) -> List<Bool> {
       continue
     }
 
+    if promised.any(applicant => not has_gas[applicant.junction]) { continue }
     is_connected = plan.survey.applicants.map(applicant => has_gas[applicant.junction])
     rank = (is_connected.count(is_so => is_so), -cost, is_connected)
     if rank > best_rank {

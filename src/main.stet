@@ -9,7 +9,8 @@ import ./design { Design }
 import ./input
 import ./plan { Flaw }
 import ./report
-import ./schedule { Schedule }
+import ./schedule { Schedule, Shortfall }
+import ./sheet
 
 // Plans shared trenches from the existing gas main to new applicants, and compares their cost with
 // connecting each house in turn.
@@ -38,6 +39,14 @@ fn spoiled_by(flaw: Flaw) -> Failure {
   Failure { problem: :failed_check, message: "a bug spoiled the plan: {flaw.message}" }
 }
 
+fn short_of_money(shortfall: Shortfall) -> Failure {
+  needed = sheet.grouped(shortfall.needed)
+  Failure {
+    problem: :bad_input,
+    message: "the first budget is {shortfall.budget}, but the promised applicants' trenches cost {needed}",
+  }
+}
+
 fn read(file: cli.File) -> Text {
   io.read_text(file.path()) catch e { fail Failure { problem: :unreadable, message: e.unquoted() } }
 }
@@ -54,7 +63,13 @@ fn run(options: Options) {
   }
 
   design = Design.of(survey) catch flaw { fail spoiled_by(flaw) }
-  schedule = Schedule.of(design.new_plan, options.budgets) catch flaw { fail spoiled_by(flaw) }
+  schedule = Schedule.of(design.new_plan, options.budgets) catch e {
+    match e {
+      Flaw(flaw) => fail spoiled_by(flaw)
+      Shortfall(shortfall) => fail short_of_money(shortfall)
+    }
+  }
+
   io.write_stdout(report.write(design, schedule)) catch e {
     fail Failure { problem: :output_lost, message: "the output is incomplete: {e}" }
   }

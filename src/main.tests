@@ -534,3 +534,20 @@ test "two columns of promises are refused" {
   expect Stdout.out == ""
   expect Log.lines == ["trenches: applicants.csv: two columns have the same name, on line 1"]
 }
+
+const clinic_applicants = """
+  applicant,junction,promised
+  Iyer,Well,no
+  Khan,Well,
+  Patel,Tank,
+  Health Centre,Clinic,yes
+
+  """
+
+test "a first budget that's too small for the promises is refused, with what they cost" {
+  line = "streets.csv applicants.csv --budget 79,999.99" + each("", " --budget 5,00,000")
+  expect run_line(line, clinic, clinic_applicants) == 1 and Stdout.out == ""
+  expect Log.lines == [
+    "trenches: the first budget is 79,999.99, but the promised applicants' trenches cost 80,000.00",
+  ]
+}

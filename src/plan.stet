@@ -77,6 +77,7 @@ pub table Flaw       | message: Str {
   phase_cut_off      | "a trench is dug in an earlier phase than the one that feeds it"
   phase_dead_end     | "a trench is dug in an earlier phase than anyone needs it"
   overspent          | "the phases cost more than their budgets"
+  broken_promise     | "a promised applicant isn't connected in the first phase"
 }
 
 pub fn Plan.of(survey: Survey, dug: [SegmentId]) -> Plan {

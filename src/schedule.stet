@@ -4,6 +4,7 @@ import ./budget { Budget }
 import ./choose
 import ./old_module { Rupees }
 import ./plan { Flaw, Plan, Trench, charge }
+import ./promises
 import ./survey { Applicant, Junction }
 
 // Phases are numbered from 1, and the number after the last budget's stands for `later`.
@@ -23,6 +24,9 @@ pub type Schedule {
   claim every phase in 0..=@budgets.size {
     spent_by(@plan, @phase_at, phase) <= sanctioned_by(@budgets, phase)
   }
+
+// The first budget can't pay for the promised applicants' trenches, so no Schedule keeps the rules.
+pub data Shortfall { budget: Budget, needed: Rupees }
 
 spec fn gives_each_trench_a_phase(plan: Plan, phase_at: [Phase], later: Int) -> Bool {
   phase_at.size == plan.survey.junctions.size and every junction, phase in phase_at {
@@ -116,9 +120,15 @@ fn Schedule.all_later(plan: Plan) -> Schedule {
 }
 
 fn Schedule.with_budget(take self, budget: Budget) -> Schedule {
-  has_gas = List.filled_by(@phase_at.size, junction => @has_gas(junction))
-  money = @left_over(@budgets.size) + budget.amount
-  @with_phase(budget, choose.junctions_to_feed(@plan, has_gas, money))
+  promised: List<Trench> = if @budgets.is_empty() { promises.trenches(@plan) } else { [] }
+  needed: Rupees = promised.sum(trench => @plan.survey.segments[trench.segment].price)
+  if needed > budget.amount { fail Shortfall { budget, needed } }
+
+  var fed = Set.of(promised.map(trench => trench.to))
+  has_gas = List.filled_by(@phase_at.size, junction => @has_gas(junction) or fed.has(junction))
+  money = @left_over(@budgets.size) + budget.amount - needed
+  fed.add_all(choose.junctions_to_feed(@plan, has_gas, money))
+  @with_phase(budget, fed)
 }
 
 // What was `later` becomes the new phase, and the junctions that it doesn't feed are put off again.
@@ -148,6 +158,12 @@ fn Schedule.checked(
   if not has_no_dead_end(plan, phase_at) { fail Flaw.phase_dead_end }
   for phase in 0..budgets.size + 1 {
     if balance(plan, budgets, phase_at, phase) < 0 { fail Flaw.overspent }
+  }
+
+  if plan.survey.applicants.any(
+    applicant => applicant.is_promised and phase_at[applicant.junction] > 1
+  ) {
+    fail Flaw.broken_promise
   }
 
   Schedule { plan, budgets, phase_at }
