@@ -1,6 +1,7 @@
 import ./budget { Budget }
-import ./helpers { random_town, sketch }
+import ./helpers { random_town, sketch, with_promises }
 import ./old_module { Metres, OldModule, Rupees }
+import ./schedule { Shortfall }
 import ./survey { Applicant, Survey }
 
 fn report_on(survey: Survey, budgets: List<Budget> = []) -> Text {
@@ -284,4 +285,47 @@ test "those who wait are listed with their paths' later trenches" (seed: u64, am
   expect report.contains("Waiting") == not waiting.is_empty()
   with_gas = 30 - waiting.size - printed_rows(report, "Not connected").size
   expect report.contains("Connected within the budgets: {with_gas} of 30\n")
+}
+
+test "without a budget, promises never change the report" (seed: u64, promised: List<u8>) {
+  survey = random_town(seed, junction_count: 40, segment_count: 50, house_count: 30, longest: 99)
+  expect report_on(with_promises(survey, promised)) == report_on(survey)
+}
+
+test "promises to those on the main or cut off never change the report" (
+  seed: u64,
+  amounts: Budgets,
+) {
+  (survey, budgets) = town_with_budgets(seed, amounts)
+  var promised = List<u8>()
+  for at, applicant in survey.applicants {
+    is_cut_off = not leads_to_main(survey, applicant.junction, can_use_forbidden: false)
+    if is_cut_off or survey.on_main[applicant.junction] { promised.push(u8(at)) }
+  }
+
+  expect report_on(with_promises(survey, promised), budgets) == report_on(survey, budgets)
+}
+
+test "no promised applicant waits, and the whole plan is the same" (
+  seed: u64,
+  amounts: Budgets,
+  promised: List<u8>,
+) {
+  (town, drawn) = town_with_budgets(seed, amounts)
+  survey = with_promises(town, promised)
+
+  // If the first budget is refused, it's raised to what the refusal asks for.
+  var budgets = drawn
+  report = report_on(survey, budgets) catch Shortfall(shortfall) {
+    budgets[0] = Budget { amount: shortfall.needed }
+    report_on(survey, budgets)
+  }
+
+  (trenches, waiting) = (printed_rows(report, "Trenches"), printed_rows(report, "Waiting"))
+  for applicant in survey.applicants.filter(applicant => applicant.is_promised) {
+    expect trenches.all(row => row[7] == "1" or not row[8..].has(applicant.name))
+    expect waiting.all(row => row[0] != applicant.name)
+  }
+
+  expect trenches.map(row => row[..7] + row[8..]) == printed_rows(report_on(town), "Trenches")
 }
