@@ -4,6 +4,7 @@ import ./budget { Budget }
 import ./plan { Plan, Trench, charge }
 import ./rules { is_dug_path, path_to }
 import ./schedule { Schedule, phase_of, sanctioned_by, spent_by }
+import ./survey { Applicant }
 
 // The trenches that have been dug when a phase ends.
 pub spec fn dug_by(schedule: Schedule, phase: Int) -> [Trench] {
@@ -75,6 +76,24 @@ pub proof fn one_more_budget_changes_no_phase(plan: Plan, budgets: [Budget], jun
     Schedule.of(plan, budgets[..budgets.size - 1]).phase_at[junction]
       == min(Schedule.of(plan, budgets).phase_at[junction], budgets.size)
   }
+}
+
+// Unless they're under "Not connected", phase 1's trenches lead from the main to a promised
+// applicant.
+pub proof fn promises_are_kept(schedule: Schedule, applicant: Applicant) {
+  require schedule.plan.survey.applicants.has(applicant), applicant.is_promised
+  require not schedule.plan.unconnected.has(applicant)
+
+  spec plan = schedule.plan
+  claim is_dug_path(
+    plan.survey,
+    dug_by(schedule, 1),
+    path_to(plan.trenches, applicant.junction),
+    applicant.junction,
+  )
+
+  rules.path_is_dug(plan.survey, plan.trenches, applicant.junction)
+  path_is_dug_first(plan.trenches, schedule.phase_at, applicant.junction)
 }
 
 // The rest are the lemmas that those proofs use.

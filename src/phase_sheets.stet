@@ -118,6 +118,7 @@ pub fn waiting(schedule: Schedule) -> Sheet {
   claim result.rows.size == left_waiting.size
   claim every row, applicant in left_waiting {
     result.cell(row, "Applicant") == applicant.name.bytes
+      and (schedule.budgets.is_empty() or not applicant.is_promised)
       and result.cell(row, "Junction") == plan.survey.junctions[applicant.junction].bytes
       and shows(
         result.cell(row, "Rupees still to dig"),

@@ -24,6 +24,9 @@ pub type Schedule {
   claim every phase in 0..=@budgets.size {
     spent_by(@plan, @phase_at, phase) <= sanctioned_by(@budgets, phase)
   }
+  claim every applicant in @plan.survey.applicants {
+    if applicant.is_promised { @phase_at[applicant.junction] <= 1 }
+  }
 
 // The first budget can't pay for the promised applicants' trenches, so no Schedule keeps the rules.
 pub data Shortfall { budget: Budget, needed: Rupees }
@@ -61,6 +64,11 @@ pub spec fn sanctioned_by(budgets: [Budget], phase: Int) -> Int {
 pub fn Schedule.of(plan: Plan, budgets: [Budget]) -> Schedule {
   from plan
   claim if succeeds { identical(result.plan, plan) and result.budgets == budgets }
+  claim if fails Shortfall(shortfall) {
+    budgets.first() == shortfall.budget
+      and shortfall.budget.amount < shortfall.needed
+      and shortfall.needed.units == promises.cost(plan)
+  }
 
   last = budgets.last() else return Schedule.all_later(plan)
   Schedule.of(plan, budgets[..budgets.size - 1]).with_budget(last)

@@ -111,7 +111,7 @@ proof fn path_has_own_trench(trenches: [Trench], at: Int) {
 }
 
 // Where a walk towards the main stops, if it only takes the trenches from `first` on.
-spec fn traced_back(trenches: [Trench], first: Int, junction: Int) -> Int {
+pub spec fn traced_back(trenches: [Trench], first: Int, junction: Int) -> Int {
   if not 0 <= first < trenches.size { return junction }
   last = trenches[trenches.size - 1]
   traced_back(
@@ -128,7 +128,7 @@ spec fn gathered(plan: Plan, first: Int, junction: Int) -> Int {
   )
 }
 
-proof fn walk_goes_on(trenches: [Trench], at: Int, junction: Int) {
+pub proof fn walk_goes_on(trenches: [Trench], at: Int, junction: Int) {
   require 0 <= at < trenches.size
 
   spec stop = traced_back(trenches, at + 1, junction)
@@ -164,7 +164,7 @@ proof fn one_trench_further(plan: Plan, at: Int, junction: Int) {
   }
 }
 
-proof fn walk_follows_path(trenches: [Trench], at: Int, junction: Int) {
+pub proof fn walk_follows_path(trenches: [Trench], at: Int, junction: Int) {
   require 0 <= at < trenches.size
   require every other in 0..trenches.size { other == at or trenches[other] != trenches[at] }
   claim path_to(trenches, junction).has(trenches[at])
