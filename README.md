@@ -18,7 +18,7 @@ It needs a C compiler to build, and the folder main.foreign beside it to run.
     tmp/main example/streets.csv example/applicants.csv
 
 That prints [example/plan.txt](example/plan.txt). Both inputs are UTF-8 CSV with a header row.
-Empty rows are skipped, and surfaces and statuses may be in any capitals.
+Empty rows are skipped, and surfaces, statuses and promises may be in any capitals.
 
 | File | Column | Holds |
 |-|-|-|
@@ -29,6 +29,7 @@ Empty rows are skipped, and surfaces and statuses may be in any capitals.
 | | `status` | `open` to digging, `forbidden`, or `main` if it already has the gas main |
 | applicants | `applicant` | A name or number that no other applicant has, in application order |
 | | `junction` | Where the house is. Split a segment to put one partway along it |
+| | `promised` | `yes` if they must be in the first phase, or else `no` or empty. The column may be left out |
 
 **A file with a ditto mark is refused,** in any column, used or not. That's a quote (`"`) that opens a
 cell, is followed, spaces aside, by a comma or the end of the line, and isn't closed on that line.
@@ -43,8 +44,9 @@ with `"rented` on one line and `2"` on a later one, the rows from one to the oth
 forbidden. The open one can still be dug, so list each street once.
 
 It exits with 0 if it printed a plan, even one that can't connect everyone, 1 for a mistake in an
-input, 2 for a wrong command line or a file that can't be read, 3 if the output was lost, and 4 if
-a plan, a phase or a price failed its checks, which would be a bug.
+input or a first budget that's too small for the promises, 2 for a wrong command line or a file that
+can't be read, 3 if the output was lost, and 4 if a plan, a phase or a price failed its checks, which
+would be a bug.
 
 A grid of 2,000 segments takes under a second, 10,000 about 5, 20,000 about 15, and 50,000 about 90.
 A long, narrow area that's fed from one end can take four times as long.
@@ -79,6 +81,17 @@ dig" is the cost of those on an applicant's path, which neighbors may share.
 With 5,000 segments and 2,000 applicants, five budgets add about 0.2 seconds. With 50,000 and 20,000,
 all equally long, twelve add 20 to 100 seconds.
 
+## Promises
+Phase 1 connects every applicant with `yes` under `promised`, by the plan's own trenches. It pays for
+each of those once, and anyone whose junction they reach is connected too. The rest of its money is
+spent as above, and may branch off them. A promise never changes the whole plan. It does nothing
+without a budget, or for an applicant who's on the main or under "Not connected".
+
+**If the first budget can't pay for those trenches, no plan is printed,** whatever the later budgets
+are. With Sharma promised, the run above says:
+
+    trenches: the first budget is 1,00,000.00, but the promised applicants' trenches cost 3,22,250.00
+
 ## What's checked, proved and tested
 **Both plans are checked on every run,** and nothing is printed if one fails. It's proved
 (src/plan.stet, src/rules.stet) that in any plan that passes:
@@ -98,9 +111,13 @@ in any phases that pass:
 - By the end of each, dug trenches lead from the main to every dug trench, and each is on the path of
   an applicant who's already connected.
 - One more budget at the end changes no earlier phase.
+- Phase 1's trenches lead from the main to every promised applicant who isn't listed as unconnected.
 
-Phases that dug nothing would meet all that. **That a phase makes the best choice is only tested,**
-ties included, against trying every set of trenches in small towns, and on one large colony.
+It's also proved that a first budget is only refused as too small if it's less than the cost of the
+trenches on promised applicants' paths, each counted once (src/promises.stet).
+
+Phases that dug only those trenches would meet all that. **That a phase makes the best choice is only
+tested,** ties included, against trying every set of trenches in small towns, and on two large colonies.
 
 **The report's figures are proved as far as its cells,** given those checks (src/report.stet,
 src/serves.stet, src/totals.stet, src/phase_sheets.stet, src/sheet.stet). Leaving out the commas in
@@ -116,7 +133,7 @@ numbers:
 - With budgets, each trench's row has its phase. Each phase's rows have its budget, what's left over,
   and its trenches' rupees and metres by surface. The `Total` rows have the whole plan's.
 - "Waiting for a later budget" names, in order, just the applicants at the ends of `later` trenches,
-  with their junctions and the cost of the `later` trenches on their paths.
+  with their junctions and the cost of the `later` trenches on their paths. None of them is promised.
 
 It's only tested that the report is of the two files and the budgets that were given, that its cells
 are laid out rightly as text, and that nothing else is printed.
@@ -127,9 +144,10 @@ proved. It's tested that a pass tries each branch with its nearest neighbors and
 cheapest connection, and that rerouting a finished plan changes nothing.
 
 **The rest is only tested:**
-- Reading the files, including finding ditto marks, and which names are the same junction or differ
-  only in capitals. Every proof starts from what was read.
-- Reading the budgets.
+- Reading the files, including who is promised, finding ditto marks, and which names are the same
+  junction or differ only in capitals. Every proof starts from what was read.
+- Reading the budgets, and the message that refuses one as too small.
+- That promises don't change the whole plan.
 - The C module's rates, and that its plan is the house-by-house one, which is compared with a plain
   model.
 - That the searches end, and find plans that pass the checks. The rerouting is compared with trying
