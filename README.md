@@ -93,6 +93,11 @@ are. With Sharma promised, the run above says:
     trenches: the first budget is 1,00,000.00, but the promised applicants' trenches cost 3,22,250.00
 
 ## What's checked, proved and tested
+**Every proof starts from what was read, and reading the files is only tested.** So a slip in a file
+can give a wrong plan that passes every check, with no warning. A misspelled junction is taken for
+another place, and so is a ditto mark that a spreadsheet saved as `""""`. If the heading `promised`
+is misspelled, or has an invisible character in it, nobody is promised.
+
 **Both plans are checked on every run,** and nothing is printed if one fails. It's proved
 (src/plan.stet, src/rules.stet) that in any plan that passes:
 - Each applicant who isn't listed as unconnected has exactly one path to the existing main.
@@ -116,12 +121,13 @@ in any phases that pass:
 It's also proved that a first budget is only refused as too small if it's less than the cost of the
 trenches on promised applicants' paths, each counted once (src/promises.stet).
 
-Phases that dug only those trenches would meet all that. **That a phase makes the best choice is only
-tested,** ties included, against trying every set of trenches in small towns, and on two large colonies.
+**That a phase connects as many as it can is only tested,** and so is that it takes the cheapest
+choice, and how it settles a tie. The tests try every set of trenches in small towns, and check two
+large colonies. The proofs alone would let the phases connect nobody beyond what the promises need.
 
-**The report's figures are proved as far as its cells,** given those checks (src/report.stet,
-src/serves.stet, src/totals.stet, src/phase_sheets.stet, src/sheet.stet). Leaving out the commas in
-numbers:
+**These cells of the report's tables are proved right,** apart from the commas in numbers, for any
+plans and phases that pass (src/report.stet, src/serves.stet, src/totals.stet, src/phase_sheets.stet,
+src/sheet.stet):
 - Each trench of the new plan has one row, with its segment's name, ends, surface, metres and price.
 - Serves is the number of applicants whose path to the main has that trench. So it's never 0, or
   less than that of a trench that it feeds.
@@ -130,22 +136,22 @@ numbers:
 - A trench's rupees, and a surface's, are exactly its metres at the rate that's printed.
 - The costs are the two plans' own, and the saving is their difference.
 - "Not connected" names just the new plan's unconnected applicants.
-- With budgets, each trench's row has its phase. Each phase's rows have its budget, what's left over,
-  and its trenches' rupees and metres by surface. The `Total` rows have the whole plan's.
+- With budgets, each trench's row has its phase. Each phase's rows have its budget, its cost, what's
+  left over, and its metres by surface. The `Total` rows have the whole plan's.
 - "Waiting for a later budget" names, in order, just the applicants at the ends of `later` trenches,
   with their junctions and the cost of the `later` trenches on their paths. None of them is promised.
 
 It's only tested that the report is of the two files and the budgets that were given, that its cells
 are laid out rightly as text, and that nothing else is printed.
 
-**Of the rerouting,** it's only proved that it stops after a pass, with groups of up to four, in
-which no attempt reported a change. A pass that tried nothing would meet that, so no saving is
-proved. It's tested that a pass tries each branch with its nearest neighbors and finds their
-cheapest connection, and that rerouting a finished plan changes nothing.
+**No saving is proved.** The rerouting makes passes over the plan, and it's only proved that it doesn't
+stop until a pass, with groups of up to four branches, reports no change. It's tested that a pass
+tries each branch with its nearest neighbors and finds their cheapest connection, and that rerouting
+a finished plan changes nothing.
 
 **The rest is only tested:**
 - Reading the files, including who is promised, finding ditto marks, and which names are the same
-  junction or differ only in capitals. Every proof starts from what was read.
+  junction or differ only in capitals.
 - Reading the budgets, and the message that refuses one as too small.
 - That promises don't change the whole plan.
 - The C module's rates, and that its plan is the house-by-house one, which is compared with a plain
