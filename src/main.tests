@@ -94,6 +94,79 @@ test "ditto marks among the streets are refused" {
   expect Log.lines == ["trenches: streets.csv: {ditto}, on line 3"]
 }
 
+test "ditto marks that a spreadsheet saved don't join two streets" {
+  saved = """
+    segment,from,to,length_m,surface,status
+    M,A,B,10,earth,main
+    L1,B,C,10,earth,open
+    L2,\"\"\"\",D,10,earth,open
+    L3,P,Q,10,earth,open
+    L4,\"\"\"\",R,10,earth,open
+    L5,A,D,10,earth,open
+
+    """
+  expect run_on(saved, "applicant,junction\nRao,R\n") == 1 and Stdout.out == ""
+  expect Log.lines == ["trenches: streets.csv: {ditto}, on line 4"]
+}
+
+const two_lanes_from_b = """
+  segment,from,to,length_m,surface,status
+  M,A,B,10,earth,main
+  L1,B,C,10,earth,open
+  L2,B,D,10,earth,open
+
+  """
+
+test "-do- isn't an applicant's junction" {
+  expect run_on(two_lanes_from_b, "applicant,junction\nRao,C\nShah, -Do- \n") == 1
+  expect Stdout.out == ""
+  expect Log.lines
+    == ["trenches: applicants.csv: a ditto mark (-Do-) has to be written out in full, on line 3"]
+}
+
+test "a name may have a quote in it, and a note may be a saved ditto mark" {
+  with_valve = """
+    segment,from,to,length_m,surface,status
+    M,A,B,10,earth,main
+    L1,B,"2"" Valve",10,earth,open
+    L2,B,D,20,gravel,open
+
+    """
+  noted = """
+    applicant,junction,note
+    D'Souza,"2"" Valve",rented
+    Shah,D,\"\"\"\"
+    Iyer,D,-do-
+
+    """
+  expect run_on(with_valve, noted) == 0
+  expect Stdout.out == """
+    Preliminary trench plan. Pipe sizes are left to the engineers.
+    Applicants connected: 3 of 3
+
+    Trenches, outward from the main
+    Segment  From      To        Surface  Metres     Rupees  Serves  Applicants at its end
+    L1       B (main)  2" Valve  earth     10.00   4,500.00       1  D'Souza
+    L2       B (main)  D         gravel    20.00  16,000.00       2  Shah, Iyer
+
+    Lengths by surface
+    Surface   Rupees/m  Metres     Rupees  Old metres  Old rupees
+    earth       450.00   10.00   4,500.00       10.00    4,500.00
+    gravel      800.00   20.00  16,000.00       20.00   16,000.00
+    paver     1,500.00    0.00       0.00        0.00        0.00
+    bitumen   2,600.00    0.00       0.00        0.00        0.00
+    concrete  4,200.00    0.00       0.00        0.00        0.00
+    Total                30.00  20,500.00       30.00   20,500.00
+
+    Costs
+    Plan                     Rupees
+    Old, house by house   20,500.00
+    New, shared trenches  20,500.00
+    Saving                     0.00
+
+    """
+}
+
 test "an address may span lines, or begin with a comma" {
   addressed = "applicant,address,junction\nRao,\"12, Tank Rd,\nPune\n\",C\nDas,\", rear\",D\n"
   expect run_on(lane, addressed) == 0
