@@ -436,6 +436,72 @@ test "ditto marks never make a street or an applicant vanish" (seed: u64) {
   }
 }
 
+const ditto_marks = ["\"", "'", "“", "”", "‘", "’", "\u{3003}"]
+
+fn any_ditto(edit rng: random.Rng) -> Text {
+  parts: List<Text> = if rng.below(3) == 0 {
+    ["-", ["d", "D"][rng.below(2)], ["o", "O"][rng.below(2)], "-"]
+  } else {
+    List.filled_by(1 + rng.below(3), _ => ditto_marks[rng.below(ditto_marks.size)])
+  }
+
+  parts.join(["", " "][rng.below(2)])
+}
+
+// The cell as a spreadsheet would save it, with any spaces and invisible characters.
+fn saved(cell: Str, edit rng: random.Rng) -> Text {
+  quoted = retyped(cell, edit rng).replace("\n", " ")
+  "\"{quoted[1..quoted.size - 1].replace("\"", "\"\"")}\""
+}
+
+test "a ditto, however it's saved, is refused wherever a name belongs" (seed: u64) {
+  var rng = random.new(seed)
+  for column in ["segment", "from", "to", "applicant", "junction"] {
+    file = if column is "applicant" | "junction" { File.applicants } else { :streets }
+    var rows = rows_with_other_columns(
+      if file is :streets { more_streets } else { five_applicants },
+      edit rng,
+    )
+    (number, at) = (1 + rng.below(5), rows[0].find(column) else panic("it has that column"))
+    rows[number][at] = saved(any_ditto(edit rng), edit rng)
+    line = 1
+      + rows[..number].sum(row => 1 + row.join(",").count("\n"))
+      + rows[number][..at].sum(cell => cell.count("\n"))
+
+    text = rows.map(row => row.join(",")).join("\n")
+    answer = if file is :streets { refusal(text, nobody) } else { refusal(streets, text) }
+    expect answer.starts_with("{file.name}: a ditto mark (")
+    expect answer.ends_with(") has to be written out in full, on line {line}")
+  }
+}
+
+test "a saved ditto is harmless in an ignored column, even one that the other file uses" (
+  seed: u64,
+) {
+  var rng = random.new(seed)
+  cell = saved(any_ditto(edit rng), edit rng)
+  expect read_survey(
+    "junction,applicant,{header}{cell},{cell},S1,M,N,1,earth,main",
+    "segment,from,to,{nobody}{cell},{cell},{cell},Asha,N",
+  ) == read_survey(header + "S1,M,N,1,earth,main", nobody + "Asha,N")
+}
+
+test "a ditto with anything else to see is a name" (seed: u64) {
+  var rng = random.new(seed)
+  (mark, more) = (any_ditto(edit rng), ["2", "D", "-", ".", "-do-", "ब"][rng.below(6)])
+  for name in [mark + more, more + mark, "do", "-do", "same", "\u{3003}-do-"] {
+    cell = saved(name, edit rng)
+    survey = read_survey(header + "{cell},{cell},{cell},1,earth,main", nobody + "{cell},{cell}")
+    names = survey.junctions + [survey.segments[0].name, survey.applicants[0].name]
+    expect names.map(read => key_of(read)) == List.filled(3, key_of(name))
+  }
+}
+
+test "a saved ditto is reported, though the cells before it are dittos that aren't names" {
+  expect row_refusal("S3,A,B,1,-do-,open\n-do-,B,C,-do-,-do-,-do-")
+    == "streets: a ditto mark (-do-) has to be written out in full, on line 5"
+}
+
 // Up to two rows, each with any number of cells that hold only spaces, in quotes or not.
 fn empty_rows(edit rng: random.Rng) -> Text {
   var rows = ""
