@@ -31,7 +31,8 @@ The owner has settled these:
 9. Serves is the number of applicants whose path to the main has that trench.
 10. Rerouting only stops when no branch, alone or with its three nearest neighbors, has a cheaper
     connection. The nearest are those that are the fewest open segments away.
-11. A ditto mark never makes an applicant or a street vanish from a plan.
+11. A ditto mark never makes an applicant or a street vanish from a plan, and never becomes a
+    junction, a street or an applicant. README.md says what counts as one.
 12. Adding empty rows, or changing the capitals of a status, never changes the report.
 13. By the end of any phase, no more has been spent than the budgets so far. Each trench is charged
     once, in one phase or in `later`.

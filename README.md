@@ -31,7 +31,12 @@ Empty rows are skipped, and surfaces, statuses and promises may be in any capita
 | | `junction` | Where the house is. Split a segment to put one partway along it |
 | | `promised` | `yes` if they must be in the first phase, or else `no` or empty. The column may be left out |
 
-**A file with a ditto mark is refused,** in any column, used or not. That's a quote (`"`) that opens a
+**A file with a ditto in place of a name is refused.** That's a cell under `segment`, `from`, `to`,
+`applicant` or `junction` that is `-do-`, in any capitals, or holds nothing but the marks `"` `'` `“`
+`”` `‘` `’` `〃`, spaces and invisible characters aside. `D'Souza` and `2" Valve` are names. **Any other
+way of writing "the same" is taken for a name,** such as `do`, `ditto` or `same`.
+
+**A file with a bare ditto mark is refused,** in any column, used or not. That's a quote (`"`) that opens a
 cell, is followed, spaces aside, by a comma or the end of the line, and isn't closed on that line.
 Other quoted cells may span lines, as addresses do. So **any other stray quote can still join rows:**
 with `"rented` on one line and `2"` on a later one, the rows from one to the other are read as one.
@@ -95,7 +100,7 @@ are. With Sharma promised, the run above says:
 ## What's checked, proved and tested
 **Every proof starts from what was read, and reading the files is only tested.** So a slip in a file
 can give a wrong plan that passes every check, with no warning. A misspelled junction is taken for
-another place, and so is a ditto mark that a spreadsheet saved as `""""`. If the heading `promised`
+another place, and so is a word such as `same`. If the heading `promised`
 is misspelled, or has an invisible character in it, nobody is promised.
 
 **Both plans are checked on every run,** and nothing is printed if one fails. It's proved

@@ -13,13 +13,15 @@ type Name = Text where key_of(it) != "", "can't be blank"
 // invisible characters, and whether a letter and its mark were typed as one character or two.
 type NameKey = distinct Text
 
-fn key_of(name: Str) -> NameKey {
-  var visible = ""
-  for char in name.chars {
-    if not unicode.is_default_ignorable(char) { visible.push_char(char) }
+fn key_of(name: Str) -> NameKey { NameKey(unicode.nfd(unicode.words(visible(name)).join(" "))) }
+
+fn visible(text: Str) -> Text {
+  var seen = ""
+  for char in text.chars {
+    if not unicode.is_default_ignorable(char) { seen.push_char(char) }
   }
 
-  NameKey(unicode.nfd(unicode.words(visible).join(" ")))
+  seen
 }
 
 data StreetRow {
@@ -90,11 +92,38 @@ const row_options = csv.RecordOptions { trim_cells: true, allow_missing: ["promi
 
 // Turns a file as people write it into one that the CSV reader takes, with the same line numbers.
 fn tidied<Row: csv.Csv>(text: Str) -> Text {
-  if first_ditto_line(text) is some(line) {
-    fail BadRow { line, problem: "a ditto mark (\") has to be written out in full" }
-  }
+  if first_ditto_line(text) is some(line) { fail unwritten_ditto("\"", line) }
+  tidy = with_exact_header<Row>(with_mended_rows(text))
+  refuse_dittos_for_names(tidy)
+  tidy
+}
 
-  with_exact_header<Row>(with_mended_rows(text))
+fn unwritten_ditto(mark: Str, line: Size) -> BadRow {
+  BadRow { line, problem: "a ditto mark ({mark}) has to be written out in full" }
+}
+
+const name_columns = ["segment", "from", "to", "applicant", "junction"]
+
+// A spreadsheet saves a ditto as a proper cell, which would be read as a name. This looks at the
+// whole file first, as a row with one ditto often has others, which would get a vaguer message.
+fn refuse_dittos_for_names(tidy: Str) {
+  var rows = csv.reader(tidy, ',')
+  _ = rows.next()
+  holds_names = rows.row.map(heading => name_columns.has(heading))
+  while rows.next() {
+    for at, cell in rows.row {
+      if holds_names.get(at) == true and ditto_in(cell) is some(mark) {
+        fail unwritten_ditto(mark, rows.line + rows.row[..at].sum(before => before.count("\n")))
+      }
+    }
+  }
+}
+
+// Returns what can be seen of a cell, if that's a ditto.
+fn ditto_in(cell: Str) -> Text? {
+  mark = unicode.words(visible(cell)).join("")
+  is_all_marks = mark.chars.all(char => char is '"' | '\'' | '“' | '”' | '‘' | '’' | '\u{3003}')
+  if mark.equals_no_case_ascii("-do-") or (is_all_marks and mark != "") { mark } else { none }
 }
 
 // Where a character falls in its cell. After a closing quote, another makes a doubled one.
@@ -111,8 +140,8 @@ fn Position.after(self, char: Char) -> Position {
   }
 }
 
-// A ditto mark is a quote that opens a cell, is followed, spaces aside, by a comma or the line's
-// end, and isn't closed on that line. The CSV reader would take the rows below it into that cell.
+// A bare ditto mark is a quote that opens a cell, is followed, spaces aside, by a comma or the
+// line's end, and isn't closed on that line. The CSV reader would put the rows below in its cell.
 fn first_ditto_line(text: Str) -> Size? {
   var position = Position.before_cell
   for index, line in text.lines() {
