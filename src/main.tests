@@ -608,6 +608,70 @@ test "two columns of promises are refused" {
   expect Log.lines == ["trenches: applicants.csv: two columns have the same name, on line 1"]
 }
 
+test "invisible characters in the headings don't lose a promise" {
+  streets_csv = two_lanes_from_b.replace("from", "fr\u{ad}om")
+  applicants_csv =
+    "applicant,junction\u{200b},\u{200e}promised,Promised by\nRao,C,,\nShah,D,yes,ward office\n"
+  expect run_line("streets.csv applicants.csv --budget 4500", streets_csv, applicants_csv) == 0
+  expect Stdout.out == """
+    Preliminary trench plan. Pipe sizes are left to the engineers.
+    Applicants connected: 2 of 2
+    Connected within the budgets: 1 of 2
+
+    Trenches, outward from the main
+    Segment  From      To  Surface  Metres    Rupees  Serves  Phase  Applicants at its end
+    L1       B (main)  C   earth     10.00  4,500.00       1  later  Rao
+    L2       B (main)  D   earth     10.00  4,500.00       1  1      Shah
+
+    Lengths by surface
+    Surface   Rupees/m  Metres    Rupees  Old metres  Old rupees
+    earth       450.00   20.00  9,000.00       20.00    9,000.00
+    gravel      800.00    0.00      0.00        0.00        0.00
+    paver     1,500.00    0.00      0.00        0.00        0.00
+    bitumen   2,600.00    0.00      0.00        0.00        0.00
+    concrete  4,200.00    0.00      0.00        0.00        0.00
+    Total                20.00  9,000.00       20.00    9,000.00
+
+    Costs
+    Plan                    Rupees
+    Old, house by house   9,000.00
+    New, shared trenches  9,000.00
+    Saving                    0.00
+
+    Phases
+    Phase    Budget    Rupees  Left over  Applicants
+    1      4,500.00  4,500.00       0.00           1
+    later            4,500.00                      1
+    Total            9,000.00                      2
+
+    Metres by phase
+    Phase  earth  gravel  paver  bitumen  concrete  Total
+    1      10.00    0.00   0.00     0.00      0.00  10.00
+    later  10.00    0.00   0.00     0.00      0.00  10.00
+    Total  20.00    0.00   0.00     0.00      0.00  20.00
+
+    Waiting for a later budget
+    Applicant  Junction  Rupees still to dig
+    Rao        C                    4,500.00
+
+    """
+}
+
+test "a promise is kept, though its heading begins with a left-to-right mark" {
+  applicants_csv = "applicant,junction,\u{200e}promised\nRao,C,\nShah,D,yes\n"
+  expect run_line("streets.csv applicants.csv --budget 4500", two_lanes_from_b, applicants_csv) == 0
+  expect Stdout.out.ends_with("Rupees still to dig\nRao        C                    4,500.00\n")
+}
+
+test "a heading that's nearly promised is refused, with or without a budget" {
+  applicants_csv = "applicant,junction,Promised?\nRao,C,\nShah,D,yes\n"
+  line = "streets.csv applicants.csv" + each("", " --budget 4500")
+  expect run_line(line, two_lanes_from_b, applicants_csv) == 1 and Stdout.out == ""
+  expect Log.lines == [
+    "trenches: applicants.csv: no column is named promised, but one is named Promised?, on line 1",
+  ]
+}
+
 const clinic_applicants = """
   applicant,junction,promised
   Iyer,Well,no
