@@ -47,6 +47,7 @@ The owner has settled these:
     report lists a promised applicant as waiting for a later budget.
 18. Promises never change the whole plan. With no budget, or if the only promises are to applicants on
     the main or under "Not connected", they don't change the report.
+19. Invisible characters in a heading never change the report.
 
 ## Other rules
 - A trench covers a whole segment. The service pipe from a junction to a house isn't priced.
@@ -61,7 +62,10 @@ The owner has settled these:
   before a quoted cell, on the same line, the file is refused, but the message may be about the row's
   quotes or its number of cells.
 - A row whose cells are all empty or only spaces is skipped, however many it has, even above the
-  header. Line numbers still count it. A row with anything in any cell, even an ignored one, is read.
+  header. Line numbers still count it. A row with anything in any cell, even an ignored one, is read,
+  except that invisible characters above the header are ignored, like those in it.
+- The invisible characters are Unicode's default-ignorable ones, such as direction marks, joiners and
+  soft hyphens. Control characters aren't among them.
 - Names are case-sensitive. Headers, surfaces, statuses and promises aren't.
 - Two names are the same if they differ only in the kind or number of spaces between their words, in
   invisible characters, or in whether a letter and its mark are one character or two, as ज़ can be.

@@ -18,7 +18,8 @@ It needs a C compiler to build, and the folder main.foreign beside it to run.
     tmp/main example/streets.csv example/applicants.csv
 
 That prints [example/plan.txt](example/plan.txt). Both inputs are UTF-8 CSV with a header row.
-Empty rows are skipped, and surfaces, statuses and promises may be in any capitals.
+Empty rows are skipped, invisible characters in headings are ignored, and surfaces, statuses and
+promises may be in any capitals.
 
 | File | Column | Holds |
 |-|-|-|
@@ -30,6 +31,10 @@ Empty rows are skipped, and surfaces, statuses and promises may be in any capita
 | applicants | `applicant` | A name or number that no other applicant has, in application order |
 | | `junction` | Where the house is. Split a segment to put one partway along it |
 | | `promised` | `yes` if they must be in the first phase, or else `no` or empty. The column may be left out |
+
+**Applicants with no column `promised` are refused if a heading contains `promis`,** in any capitals,
+as `Promised?` does. Beside a real `promised`, such a column is ignored. **Other misspellings are
+ignored too,** so with the heading `promsied`, nobody is promised.
 
 **A file with a ditto in place of a name is refused.** That's a cell under `segment`, `from`, `to`,
 `applicant` or `junction` that is `-do-`, in any capitals, or holds nothing but the marks `"` `'` `“`
@@ -100,8 +105,8 @@ are. With Sharma promised, the run above says:
 ## What's checked, proved and tested
 **Every proof starts from what was read, and reading the files is only tested.** So a slip in a file
 can give a wrong plan that passes every check, with no warning. A misspelled junction is taken for
-another place, and so is a word such as `same`. If the heading `promised`
-is misspelled, or has an invisible character in it, nobody is promised.
+another place, and so is a word such as `same`. If the heading `promised` is so misspelled that it
+lacks `promis`, nobody is promised.
 
 **Both plans are checked on every run,** and nothing is printed if one fails. It's proved
 (src/plan.stet, src/rules.stet) that in any plan that passes:

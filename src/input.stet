@@ -92,10 +92,29 @@ const row_options = csv.RecordOptions { trim_cells: true, allow_missing: ["promi
 
 // Turns a file as people write it into one that the CSV reader takes, with the same line numbers.
 fn tidied<Row: csv.Csv>(text: Str) -> Text {
-  if first_ditto_line(text) is some(line) { fail unwritten_ditto("\"", line) }
-  tidy = with_exact_header<Row>(with_mended_rows(text))
+  plain = with_visible_header(text)
+  if first_ditto_line(plain) is some(line) { fail unwritten_ditto("\"", line) }
+  tidy = with_exact_header<Row>(with_mended_rows(plain))
   refuse_dittos_for_names(tidy)
   tidy
+}
+
+// Drops the invisible characters up to the end of the header. That comes before any reading of
+// cells, since one may be outside a heading's quotes.
+fn with_visible_header(text: Str) -> Text {
+  var has_heading = false, is_in_quotes = false
+  for (at, char) in unicode.char_indices(text) {
+    match char {
+      '\n' if has_heading and not is_in_quotes => return visible(text[..at]) + text[at..]
+      '"' => is_in_quotes = not is_in_quotes
+      ',' => {}
+      else => if not char.is_space() and not unicode.is_default_ignorable(char) {
+        has_heading = true
+      }
+    }
+  }
+
+  visible(text)
 }
 
 fn unwritten_ditto(mark: Str, line: Size) -> BadRow {
@@ -205,6 +224,13 @@ fn with_exact_header<Row: csv.Csv>(text: Str) -> Text {
     if not headings.has(column) and not row_options.allow_missing.has(column) {
       fail BadRow { line: header.line, problem: "no column is named {column}" }
     }
+  }
+
+  // The column may be left out, so a slip in its heading would drop every promise without a word.
+  lacks_promises = used.has("promised") and not headings.has("promised")
+  if lacks_promises and headings.find_where(heading => heading.contains("promis")) is some(at) {
+    problem = "no column is named promised, but one is named {unicode.trim(header.row[at])}"
+    fail BadRow { line: header.line, problem }
   }
 
   var changes = List<csv.Change>()

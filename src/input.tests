@@ -589,7 +589,7 @@ test "a promise is yes, no or empty, in any capitals" {
 
 test "without the column, nobody is promised" {
   expect promised_in(nobody + "Asha,A") == [false]
-  expect promised_in("applicant,junction,promised by\nAsha,A,yes") == [false]
+  expect promised_in("applicant,junction,{each("priority", "promsied")}\nAsha,A,yes") == [false]
 }
 
 test "any other promise is refused, with its line" {
