@@ -1,0 +1,42 @@
+#!/bin/sh
+# Plans a long road whose houses each have a side path to a lane behind. The old module follows the
+# road, and it only pays to move a house to the lane once the one before it has moved.
+set -eu
+
+# Writes the files for this many houses, with the rows in this order.
+write_road() {
+  awk -v houses="$1" -v order="$2" 'BEGIN {
+    for (n = 1; n <= houses; n++) {
+      i = order == "inward" ? houses + 1 - n : n
+      rows[++count] = "Road" i ",H" (i - 1) ",H" i ",10,paver,open"
+      rows[++count] = "Lane" i ",B" (i - 1) ",B" i "," (i > 1 ? 10 : 12) ",gravel,open"
+      rows[++count] = "Side" i ",B" i ",H" i ",14,earth,open"
+    }
+
+    seed = 2027
+    print "segment,from,to,length_m,surface,status\nM,H0,B0,14,earth,main"
+    for (n = 1; n <= count; n++) {
+      seed = seed * 16807 % 2147483647
+      at = order == "shuffled" ? n + seed % (count + 1 - n) : n
+      print rows[at]
+      rows[at] = rows[n]
+    }
+  }' > streets.csv
+  (echo applicant,junction; seq "$1" | sed 's/.*/A&,H&/') > applicants.csv
+}
+
+# The seconds are three times what README.md allows, to leave room for a slow or busy machine.
+expect_plan() {
+  houses=$1 seconds=$2 rupees=$3
+  for order in outward inward shuffled; do
+    write_road "$houses" "$order"
+    timeout "$seconds" "$PROGRAM" streets.csv applicants.csv > plan.txt \
+      || { echo "$houses houses, $order: no plan within $seconds seconds"; exit 1; }
+    grep -q "^New, shared trenches  *$rupees\$" plan.txt \
+      && [ "$(grep -c '^Lane\|^Side' plan.txt)" = $((2 * houses)) ] \
+      || { echo "$houses houses, $order: expected the lane, for $rupees"; tail -4 plan.txt; exit 1; }
+  done
+}
+
+expect_plan 666 12 95,25,400.00
+expect_plan 1666 30 2,38,25,400.00
