@@ -1,3 +1,4 @@
+import random
 import ./design { Design }
 import ./helpers { ids, names, random_grid, random_town, sketch }
 import ./input
@@ -61,6 +62,89 @@ test "a saving that opens up another is followed to the end, however many passes
   design = Design.of(input.read_survey(streets, applicants))
   expect design.old_plan.cost == 40 * (10 + 10) * 450
   expect design.new_plan.cost == 40 * (7 + 6 + 6) * 450
+}
+
+// Lists the rows as they are, from the other end, or shuffled.
+fn in_any_order(take rows: List<Text>, houses: [Text], edit rng: random.Rng) -> Survey {
+  match rng.below(3) {
+    0 => {}
+    1 => rows.reverse()
+    else => rng.shuffle(edit rows)
+  }
+
+  input.read_survey(
+    "segment,from,to,length_m,surface,status\n" + rows.join("\n"),
+    "applicant,junction\n" + houses.map(house => "{house},{house}").join("\n"),
+  )
+}
+
+// Each plot is cheaper to reach by a back lane than by the road, but only once the lane's trench
+// has come as far as the next plot. That may start from either end.
+fn road_with_back_lane(plot_count: Size, edit rng: random.Rng) -> Survey {
+  (court_size, is_split) = (rng.below(5), rng.below(2) == 0)
+  var rows: List<Text> = ["main,H0,B0,14,earth,main"], houses = List<Text>()
+  for plot in 1..=plot_count {
+    if is_split {
+      rows.push("near {plot},H{plot - 1},K{plot},5,paver,open")
+      rows.push("far {plot},K{plot},H{plot},5,paver,open")
+    } else {
+      rows.push("road {plot},H{plot - 1},H{plot},10,paver,open")
+    }
+
+    rows.push("lane {plot},B{plot - 1},B{plot},{if plot == 1 { 12 } else { 10 }},gravel,open")
+    rows.push("side {plot},B{plot},H{plot},14,earth,open")
+    if court_size == 0 { houses.push("H{plot}") }
+    for house in 0..court_size {
+      rows.push("drive {plot} {house},H{plot},E{plot} {house},3,earth,open")
+      houses.push("E{plot} {house}")
+    }
+  }
+
+  if rng.below(2) == 0 {
+    rows.push("far main,X,Y,1,earth,main")
+    rows.push("far tap,Y,B{plot_count},40,earth,open")
+    houses.push("B{plot_count}")
+  } else {
+    houses.push("B1")
+  }
+
+  in_any_order(rows, houses, edit rng)
+}
+
+// Here the houses that gain in turn share no trench to begin with.
+fn pairs_along_trunk(pair_count: Size, edit rng: random.Rng) -> Survey {
+  var rows: List<Text> = ["main,M,F{pair_count},1,earth,main"], houses = List<Text>()
+  for pair in 0..pair_count {
+    rows.push("trunk {pair},F{pair},F{pair + 1},7,earth,open")
+    for house in ["A{pair}", "B{pair}"] {
+      rows.push("direct {house},M,{house},10,earth,open")
+      rows.push("arm {house},F{pair},{house},6,earth,open")
+      houses.push(house)
+    }
+  }
+
+  in_any_order(rows, houses, edit rng)
+}
+
+// Every pass tries every branch, so a pass for each saving would take minutes in a large town.
+test "a chain of savings takes a pass or two, however its rows are listed" (seed: u64) {
+  var rng = random.new(seed)
+  survey = if rng.below(4) == 0 {
+    pairs_along_trunk(30, edit rng)
+  } else {
+    road_with_back_lane(30, edit rng)
+  }
+
+  old_plan = Design.of(survey).old_plan
+  var layout = Layout.of(survey, old_plan.trenches), pass_count = 0
+  for size in [1, group_size] {
+    while reroute_each_branch(edit layout, size) { pass_count += 1 }
+  }
+
+  expect 1 <= pass_count <= 2
+
+  // Each link of the chain saves at least a metre of earth.
+  expect Plan.of(survey, layout.dug()).cost <= old_plan.cost - 28 * 450
 }
 
 test "a branch is tried whether its junction is named first or last" {
