@@ -65,6 +65,31 @@ pub fn Layout.branch(self, head: Junction) -> List<Junction> {
   junctions
 }
 
+// Lists the first branch head along each trench that meets a junction, downstream or upstream.
+pub fn Layout.adjoining_heads(self, start: Junction) -> List<Junction> {
+  outlets = @exits[start].filter(exit => @is_outlet(exit))
+  var heads = outlets.filter_map(exit => @head_at_or_below(exit.to))
+  if @head_above(start) is some(head) { heads.push(head) }
+  heads
+}
+
+fn Layout.head_at_or_below(self, start: Junction) -> Junction? {
+  var at = start
+  while not @is_branch_head(at) {
+    at = (try @exits[at].first_where(exit => @is_outlet(exit))).to
+  }
+
+  at
+}
+
+fn Layout.head_above(self, start: Junction) -> Junction? {
+  var at = start
+  loop {
+    at = @survey.segments[try @feed[at]].other_end(at)
+    if @is_branch_head(at) { return at }
+  }
+}
+
 fn Layout.lay(edit self, trench: Trench) {
   require @feed[trench.to] is none
 

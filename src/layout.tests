@@ -16,6 +16,12 @@ test "a branch begins at each house and fork" {
   expect layout.branch(junctions(survey, "F")[0]) == junctions(survey, "FBCDE")
 }
 
+test "a branch adjoins the next house or fork along each of its trenches" {
+  survey = forked()
+  (start, heads) = each(("F", "BD"), ("D", "EF"), ("E", "D"))
+  expect layout_of(survey).adjoining_heads(junctions(survey, start)[0]) == junctions(survey, heads)
+}
+
 table Case        | cut: Str | lifted: Str      | heads: Str {
   one_branch      | "D"      | "CD FC"          | "D"
   trunk           | "F"      | "AF NA"          | "F"

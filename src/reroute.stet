@@ -23,16 +23,29 @@ pub fn improve(plan: Plan) -> List<SegmentId> {
   layout.dug()
 }
 
-// Returns whether anything changed.
+// Returns whether anything changed. One saving often opens up the next, all along a road. So the
+// branches around a change get another turn in this pass, where each would have needed a new one.
 fn reroute_each_branch(edit layout: Layout, size: Size) -> Bool {
   claim result == (reroute returned true)
-  claim before nearest_heads(_, _, count) { count == size }
+  claim before reroute(_, group) {
+    last nearest_heads(_, _, count) returned found and count == size and found == group
+  }
 
-  var has_changed = false
-  for junction in 0..layout.exits.size {
+  var has_changed = false, turns = Deque<Junction>()
+  var has_turn = List.filled(layout.exits.size, true)
+  for junction in 0..layout.exits.size { turns.push_back(junction) }
+  while turns.pop_front() is some(junction) {
+    has_turn[junction] = false
     if not layout.is_branch_head(junction) { continue }
     heads = nearest_heads(layout, junction, size)
-    if reroute(edit layout, heads) { has_changed = true }
+    adjoining = heads.flat_map(head => layout.adjoining_heads(head))
+    if not reroute(edit layout, heads) { continue }
+    has_changed = true
+
+    // The nearest may all be in one courtyard, and the adjoining leave out other taps' branches.
+    for head in adjoining + nearest_heads(layout, junction, 2 * group_size) {
+      if not replace(edit has_turn[head], true) { turns.push_back(head) }
+    }
   }
 
   has_changed
