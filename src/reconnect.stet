@@ -75,28 +75,34 @@ fn Search.place_of(self, junction: Junction) -> Place {
   @head_of.get(junction) else supply
 }
 
-// Keeps a route if it's the best yet to its place. One that's no cheaper than a route to the supply
-// is of no use, since the subset could go there instead.
-fn Search.offer(
-  self,
-  edit routes: Map<Place, Route>,
-  place: Place,
-  before: Int,
-  more: Int,
-  step: Step,
-) -> Bool {
-  best = routes.get(place)?.paise else @budget
-  limit = min(best, routes.get(supply)?.paise else @budget)
-  if more >= limit - before { return false }  // This subtracts, since the sum could overflow.
-  routes[place] = Route { paise: before + more, last_step: step }
+// The routes of the subset that's being worked on.
+type Routes {
+  to: Map<Place, Route>,
+  others: List<Place>,  // The supply, and the branches that aren't in the subset.
+  limit: Int,           // A route is only of use if it costs less than this, in paise.
+}
+
+// This subtracts, since the sum could overflow.
+fn Routes.can_afford(self, before: Int, more: Int) -> Bool { more < @limit - before }
+
+// Keeps a route if it's the best yet to its place. One that's dearer than a route to the supply or
+// to another branch is of no use, since the subset could go there instead. One that ties is kept,
+// or two subsets could each rely on going to the other.
+fn Routes.offer(edit self, place: Place, paise: Int, step: Step) -> Bool {
+  require paise < @limit
+
+  if @to.get(place) is some(best) and best.paise <= paise { return false }
+  @to[place] = Route { paise, last_step: step }
+  if @others.has(place) { @limit = paise + 1 }
   true
 }
 
 // Finds where a subset comes together with no more digging, given the routes for the smaller ones.
-fn Search.meeting_places(self, subset: Subset, heads: [Junction]) -> Map<Place, Route> {
-  var routes = Map<Place, Route>()
+fn Search.meeting_places(self, subset: Subset, heads: [Junction]) -> Routes {
+  var routes = Routes { to: Map(), others: [supply], limit: @budget }
   for index, head in heads {
-    if subset == 1 << index { routes[head] = Route { paise: 0, last_step: :start } }
+    if subset == 1 << index { routes.to[head] = Route { paise: 0, last_step: :start } }
+    if (subset & (1 << index)) == 0 { routes.others.push(head) }
   }
 
   for part in 1..subset {
@@ -104,7 +110,9 @@ fn Search.meeting_places(self, subset: Subset, heads: [Junction]) -> Map<Place, 
     if (part & rest) != 0 or part > rest { continue }
     for place, first in @routes[part] {
       second = @routes[rest].get(place) else continue
-      _ = @offer(edit routes, place, first.paise, second.paise, :join(part))
+      if routes.can_afford(first.paise, second.paise) {
+        _ = routes.offer(place, first.paise + second.paise, :join(part))
+      }
     }
   }
 
@@ -112,21 +120,22 @@ fn Search.meeting_places(self, subset: Subset, heads: [Junction]) -> Map<Place, 
 }
 
 // Extends the routes along the streets, cheapest first, as in Dijkstra's search.
-fn Search.spread(self, take routes: Map<Place, Route>) -> Map<Place, Route> {
-  var queue = Heap.of(routes.map((place, route) => (route.paise, place)), (a, b) => a < b)
+fn Search.spread(self, take routes: Routes) -> Map<Place, Route> {
+  var queue = Heap.of(routes.to.map((place, route) => (route.paise, place)), (a, b) => a < b)
   while queue.pop((a, b) => a < b) is some((paise, place)) {
-    if place == supply { break }
-    if paise > routes[place].paise { continue }
+    if routes.others.has(place) { break }
+    if paise > routes.to[place].paise { continue }
     @each_way_out(place, (junction, exit) => {
+      if not routes.can_afford(paise, exit.paise) { return }
       next = @place_of(exit.to)
       trench = Trench { segment: exit.segment, from: exit.to, to: junction }
-      if @offer(edit routes, next, paise, exit.paise, :dig(trench)) {
+      if routes.offer(next, paise + exit.paise, :dig(trench)) {
         queue.push((paise + exit.paise, next), (a, b) => a < b)
       }
     })
   }
 
-  routes
+  routes.to
 }
 
 fn Search.each_way_out(self, place: Junction, visit: fn(Junction, Exit)) {

@@ -1,3 +1,4 @@
+import random
 import ./helpers { ids, junctions, least_possible_cost, names, random_town, sketch }
 import ./plan { Plan }
 import ./survey { Survey }
@@ -48,6 +49,21 @@ test "it finds the cheapest of all the ways to connect a few houses" (seed: u64)
   if heads.is_empty() { return }
 
   trenches = cheapest(Layout.of(survey, []), heads, Int.max_value()) else panic("there's a way")
+  plan = Plan.of(survey, trenches.map(trench => trench.segment))
+  expect plan.cost.units == least_possible_cost(survey)
+}
+
+// A subset's search stops at the nearest other branch, so ties with that route need care.
+test "it finds the cheapest way in a grid whose routes often tie" (seed: u64) {
+  var rng = random.new(seed), houses = copy "ABCDEFGHI".bytes
+  streets = "M-A A-B B-C D-E E-F G-H H-I A-D D-G B-E E-H C-F F-I".words()
+    .map(ends => "{ends} {1 + rng.below(2)}")
+  rng.shuffle(edit houses)
+  letters = houses[..4].utf8_lossy()
+  survey = sketch("M=N, " + streets.join(", "), letters)
+
+  trenches = cheapest(Layout.of(survey, []), junctions(survey, letters), Int.max_value())
+    else panic("there's a way")
   plan = Plan.of(survey, trenches.map(trench => trench.segment))
   expect plan.cost.units == least_possible_cost(survey)
 }
