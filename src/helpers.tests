@@ -101,7 +101,7 @@ pub fn least_possible_cost(survey: Survey) -> Int {
   least
 }
 
-fn houses_with_gas(survey: Survey, dug: [Segment]) -> Int {
+pub fn houses_with_gas(survey: Survey, dug: [Segment]) -> Int {
   var has_gas = survey.on_main
   while dug.first_where(segment => has_gas[segment.from] != has_gas[segment.to]) is some(segment) {
     has_gas[segment.from] = true

@@ -1,6 +1,6 @@
 import random
 import ./design { Design }
-import ./helpers { ids, names, random_grid, random_town, sketch }
+import ./helpers { houses_with_gas, ids, names, random_grid, random_town, sketch }
 import ./input
 import ./survey { Segment, Survey }
 
@@ -158,14 +158,14 @@ test "rerouting a finished plan again changes nothing" (seed: u64) {
   expect improve(plan).sorted() == plan.trenches.map(trench => trench.segment).sorted()
 }
 
-// The fewest open streets from `start` to each junction, without passing the main.
-fn streets_from(survey: Survey, start: Junction) -> Map<Junction, Int> {
+// The fewest open streets from `start` to each junction.
+fn streets_from(survey: Survey, start: Junction, can_cross_main: Bool) -> Map<Junction, Int> {
   var counts = Map.of_pairs([(start, 0)])
   for count in 0..survey.junctions.size {
     for segment in survey.segments {
       for (from, to) in [(segment.from, segment.to), (segment.to, segment.from)] {
-        is_way_on =
-          segment.status is :open and not survey.on_main[from] and counts.get(from) == count
+        if survey.on_main[from] and not can_cross_main { continue }
+        is_way_on = segment.status is :open and counts.get(from) == count
         if is_way_on and not counts.has(to) { counts[to] = count + 1 }
       }
     }
@@ -179,7 +179,7 @@ test "a branch is grouped with its nearest neighbors, however far off they are" 
   layout = Layout.of(survey, Design.of(survey).old_plan.trenches)
   for start in 0..survey.junctions.size {
     if not layout.is_branch_head(start) { continue }
-    counts = streets_from(survey, start)
+    counts = streets_from(survey, start, can_cross_main: false)
     to_all = counts.filter_map((at, count) => if layout.is_branch_head(at) { count } else { none })
     group = nearest_heads(layout, start, 4)
     expect Set.of(group).size == group.size and group.all(head => layout.is_branch_head(head))
@@ -228,6 +228,80 @@ test "no branch of a finished plan has a cheaper connection" (seed: u64) {
     saved = plan.cost.units - kept.sum(segment => segment.price.units)
     costs = costs_to_reach(survey, kept)
     expect survey.applicants.filter_map(applicant => costs[applicant.junction]).max() == saved
+  }
+}
+
+// Lanes of houses that leave the main at one junction, with empty back streets that may join them.
+fn lanes_from_one_tap(edit rng: random.Rng) -> Survey {
+  var rows: List<Text> = ["main,M,N,1,earth,main", "back,N,H,{3 + rng.below(5)},earth,open"]
+  var houses = List<Text>()
+  for lane in ["A", "B", "C"][..if rng.below(4) == 0 { 3 } else { 2 }] {
+    rows.push("{lane},N,{lane}0,{9 + rng.below(3)},earth,open")
+    rows.push("{lane} back,H,{lane},{3 + rng.below(2)},earth,open")
+    rows.push("{lane} link,{lane},{lane}0,{3 + rng.below(2)},earth,open")
+    for at in 0..3 + rng.below(3) {
+      houses.push("{lane}{at}")
+      if at > 0 {
+        rows.push("{lane}{at},{lane}{at - 1},{lane}{at},1,earth,open")
+      }
+    }
+  }
+
+  in_any_order(rows, houses, edit rng)
+}
+
+// Tries every set of the spare segments that costs less than the budget, in paise.
+fn can_connect(survey: Survey, count: Int, dug: [Segment], spare: [Segment], budget: Int) -> Bool {
+  for at, segment in spare {
+    left = budget - segment.price.units
+    if left > 0 and can_connect(survey, count, dug + [segment], spare[at + 1..], left) {
+      return true
+    }
+  }
+
+  houses_with_gas(survey, dug) == count
+}
+
+fn has_cheaper_connection(plan: Plan, heads: [Junction]) -> Bool {
+  survey = plan.survey
+  uncut = plan.trenches.filter(trench => not heads.has(trench.to))
+  kept = without_dead_ends(survey, uncut.map(trench => survey.segments[trench.segment]))
+  spare = survey.segments.filter(segment => segment.status is :open and not kept.has(segment))
+  saved = plan.cost.units - kept.sum(segment => segment.price.units)
+  can_connect(survey, survey.applicants.size - plan.unconnected.size, kept, spare, saved)
+}
+
+// Every way to choose a branch's three nearest neighbors, or as many as it has, along with itself.
+fn nearest_groups(survey: Survey, heads: [Junction], start: Junction) -> List<List<Junction>> {
+  counts = streets_from(survey, start, can_cross_main: true)
+  near = heads.filter(head => counts.has(head)).sorted_by(head => counts[head])
+  var groups: List<List<Junction>> = [[]]
+  for nearest in near.first_items(4) {
+    tied = near.filter(head => counts[head] == counts[nearest])
+    groups =
+      groups.flat_map(group => tied.filter(head => not group.has(head)).map(head => group + [head]))
+  }
+
+  groups
+}
+
+// This is rule 10 in NOTES.md, as it's worded, with none of the search's own code.
+test "no branch has a cheaper connection with its nearest neighbors, on any side of the main" (
+  seed: u64,
+) {
+  var rng = random.new(seed)
+  town = random_town(seed, junction_count: 10, segment_count: 14, house_count: 7, longest: 9)
+  for survey in [town, lanes_from_one_tap(edit rng), lanes_from_one_tap(edit rng)] {
+    plan = Design.of(survey).new_plan
+    heads = plan.trenches.map(trench => trench.to).filter(end => {
+      survey.applicants.any(applicant => applicant.junction == end)
+        or plan.trenches.count(trench => trench.from == end) > 1
+    })
+
+    for head in heads {
+      groups = nearest_groups(survey, heads, head)
+      expect groups.any(group => not has_cheaper_connection(plan, group))
+    }
   }
 }
 
