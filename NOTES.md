@@ -30,7 +30,8 @@ The owner has settled these:
 8. The lengths and the costs by surface add up to the totals.
 9. Serves is the number of applicants whose path to the main has that trench.
 10. Rerouting only stops when no branch, alone or with its three nearest neighbors, has a cheaper
-    connection. The nearest are those that are the fewest open segments away.
+    connection. The nearest are those that are the fewest open segments away. This holds on both sides
+    of the main, so a neighbor across it counts.
 11. A ditto mark never makes an applicant or a street vanish from a plan, and never becomes a
     junction, a street or an applicant. README.md says what counts as one.
 12. Adding empty rows, or changing the capitals of a status, never changes the report.
@@ -76,6 +77,8 @@ The owner has settled these:
   reported with the line that it's on.
 - A segment that ends where it starts is never dug.
 - The only limit on size is that all the segments' prices, in paise, add up to a 64-bit number.
+- In rule 10, a way to a neighbor may cross the main at a junction, but doesn't run along it, since
+  its segments aren't open. If several tie for third nearest, any of them will do.
 - A branch is only rerouted if that's strictly cheaper. The same files always give the same plan, but
   the order of their rows can change it.
 - Amounts are exact, and their digits are grouped in lakhs and crores.

@@ -37,6 +37,14 @@ test "four houses share a trench that wouldn't pay for any three" {
   expect improved(streets, "ABCD", "NA NB NC ND") == "NX XA XB XC XD"
 }
 
+// By way of N, the houses at P, Q and R could fill the group of each of the other four.
+test "neighbors across the main don't hide a saving on this side of it" {
+  lanes = "M=N, N-P 1, N-Q 1, N-R 1, N-A 10, N-B 10, N-C 10, N-D 10"
+  shared = "N-X 7, X-E 4, E-A 4, X-F 4, F-B 4, X-G 4, G-C 4, X-H 4, H-D 4"
+  expect improved("{lanes}, {shared}", "ABCDPQR", "NA NB NC ND NP NQ NR")
+    == "EA FB GC HD NP NQ NR NX XE XF XG XH"
+}
+
 // The 49 m would beat the 50, so this is one way that the plan misses the cheapest.
 test "no more than four branches are removed together" {
   direct = "M=N, N-A 10, N-B 10, N-C 10, N-D 10, N-E 10"
@@ -184,6 +192,24 @@ test "a branch is grouped with its nearest neighbors, however far off they are" 
     group = nearest_heads(layout, start, 4)
     expect Set.of(group).size == group.size and group.all(head => layout.is_branch_head(head))
     expect group.map(head => counts[head]) == to_all.sorted().first_items(4)
+  }
+}
+
+test "the neighbors across the main are the nearest of all, and are marked" (seed: u64) {
+  survey = random_town(seed, junction_count: 40, segment_count: 65, house_count: 9, longest: 99)
+  layout = Layout.of(survey, Design.of(survey).old_plan.trenches)
+  for start, group in neighbors_by_junction(layout) {
+    if not layout.is_branch_head(start) { continue }
+    counts = streets_from(survey, start, can_cross_main: true)
+    to_all = counts.filter_map((at, count) => if layout.is_branch_head(at) { count } else { none })
+    heads = group.map(near => near.head)
+    expect Set.of(heads).size == heads.size and heads.all(head => layout.is_branch_head(head))
+    expect heads.map(head => counts[head]) == to_all.sorted().first_items(4)
+
+    on_this_side = streets_from(survey, start, can_cross_main: false)
+    expect group.all(
+      near => near.is_across_main or on_this_side.get(near.head) == counts[near.head]
+    )
   }
 }
 
