@@ -197,6 +197,41 @@ test "an address may span lines, or begin with a comma" {
     """
 }
 
+test "names that were typed on two lines are printed on one" {
+  streets_csv = "segment,from,to,length_m,surface,status\nM,A,B,10,earth,main\n"
+    + "\"Temple\r\nLane\",B,\"Old \n  Well\",10,earth,open\n"
+  applicants_csv = "applicant,junction\n\"Rao\nFlat 2\",Old Well\nShah\tFlat 3,\"New\nWell\"\n"
+  expect run_on(streets_csv, applicants_csv) == 0
+  expect Stdout.out == """
+    Preliminary trench plan. Pipe sizes are left to the engineers.
+    Applicants connected: 1 of 2
+
+    Trenches, outward from the main
+    Segment      From      To        Surface  Metres    Rupees  Serves  Applicants at its end
+    Temple Lane  B (main)  Old Well  earth     10.00  4,500.00       1  Rao Flat 2
+
+    Not connected
+    Applicant    Junction  Reason
+    Shah Flat 3  New Well  no segment has this junction
+
+    Lengths by surface
+    Surface   Rupees/m  Metres    Rupees  Old metres  Old rupees
+    earth       450.00   10.00  4,500.00       10.00    4,500.00
+    gravel      800.00    0.00      0.00        0.00        0.00
+    paver     1,500.00    0.00      0.00        0.00        0.00
+    bitumen   2,600.00    0.00      0.00        0.00        0.00
+    concrete  4,200.00    0.00      0.00        0.00        0.00
+    Total                10.00  4,500.00       10.00    4,500.00
+
+    Costs
+    Plan                    Rupees
+    Old, house by house   4,500.00
+    New, shared trenches  4,500.00
+    Saving                    0.00
+
+    """
+}
+
 test "a street that ends at Well and one that begins at well are refused" {
   mistyped = """
     segment,from,to,length_m,surface,status
