@@ -1,3 +1,4 @@
+import random
 import ./budget { Budget }
 import ./helpers { random_town, sketch, with_promises }
 import ./old_module { Metres, OldModule, Rupees }
@@ -59,6 +60,35 @@ test "a name can't add a line to the report, or send an escape to the terminal" 
   applicant = Applicant { name: "Asha\nSaving\u{1b}[2J", junction: each(0, 2) }
   report = report_on(Survey.new(survey.junctions, survey.segments, [applicant]))
   expect report.contains("Asha\u{fffd}Saving\u{fffd}[2J")
+}
+
+// The town with each name followed by more words, which have these gaps before them.
+fn with_longer_names(survey: Survey, gap: fn() -> Text) -> Survey {
+  var junctions = survey.junctions, segments = survey.segments, applicants = survey.applicants
+  for edit name in junctions { name.add("{gap()}Old  Well") }
+  for edit segment in segments { segment.name.add("{gap()}Lane{gap()}\u{7} 2") }
+  for edit applicant in applicants { applicant.name.add("{gap()}बी{gap()}2") }
+  Survey.new(junctions, segments, applicants)
+}
+
+// A line break or a tab, with any more of them, or spaces, on either side.
+fn any_break(edit rng: random.Rng) -> Text {
+  parts = ["\n", "\r", "\r\n", "\t", " "]
+  var run = List.filled_by(rng.below(4), _ => parts[rng.below(5)])
+  run.insert(rng.below(run.size + 1), parts[rng.below(4)])
+  run.join("")
+}
+
+test "every table prints a run of line breaks or tabs in a name as one space" (seed: u64) {
+  var rng = random.new(seed)
+  town = random_town(seed, junction_count: 20, segment_count: 22, house_count: 25, longest: 99)
+  budgets: List<Budget> = [Budget { amount: 100_000 }]
+  report = report_on(with_longer_names(town, () => any_break(edit rng)), budgets)
+  expect report == report_on(with_longer_names(town, () => " "), budgets)
+
+  // Other spaces, and other control characters, are left as they were.
+  expect report.contains(" Old  Well")
+  expect report.contains(" Lane \u{fffd} 2") == report.contains("Trenches, outward")
 }
 
 test "every applicant is named exactly once" (seed: u64) {
