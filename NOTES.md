@@ -71,6 +71,9 @@ The owner has settled these:
 - Two names are the same if they differ only in the kind or number of spaces between their words, in
   invisible characters, or in whether a letter and its mark are one character or two, as ज़ can be.
   A junction is printed as it was first written.
+- In the report, a run of line breaks (LF or CR) or tabs in a name, with any spaces beside it, is one
+  space. Other control characters, including a vertical tab and a form feed, are shown as �. Unicode's
+  own line separators are read as spaces.
 - Since É is the same as an E with a mark, junctions named `École` and `école` are refused. Capitals
   in other alphabets just make two junctions.
 - If a row spans lines, a mistake in its cells is reported with the row's first line. A ditto mark is

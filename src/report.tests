@@ -59,7 +59,7 @@ test "a name can't add a line to the report, or send an escape to the terminal" 
   survey = sketch("M=N, N-A", "")
   applicant = Applicant { name: "Asha\nSaving\u{1b}[2J", junction: each(0, 2) }
   report = report_on(Survey.new(survey.junctions, survey.segments, [applicant]))
-  expect report.contains("Asha\u{fffd}Saving\u{fffd}[2J")
+  expect report.contains("Asha Saving\u{fffd}[2J")
 }
 
 // The town with each name followed by more words, which have these gaps before them.

@@ -12,8 +12,21 @@ pub data Sheet {
 pub fn Sheet.text(self) -> Text {
   if @rows.is_empty() { return "" }
   var lines = @rows
+  for edit cells in lines {
+    for edit cell in cells { put_on_one_line(edit cell) }
+  }
+
   lines.insert(0, @header)
   "{@title}\n{unicode.format_table(lines, @alignments)}"
+}
+
+const breaks = ascii_set("\n\r\t")
+
+// Makes each run of line breaks or tabs, with any spaces beside it, one space.
+fn put_on_one_line(edit cell: Text) {
+  if cell.find_in(breaks) is none { return }
+  pieces = cell.split_in(breaks).map(piece => piece.trim_chars(" "))
+  cell = pieces.filter(piece => piece != "").join(" ")
 }
 
 // What a row has under a heading.
