@@ -1,10 +1,7 @@
 # Notes
 
 ## Open questions
-**What should happen if the first budget can't pay for the promised applicants' trenches?** The ticket
-doesn't say. Digging them anyway would break rule 13, and putting some off would break rule 17. So for
-now the run is refused, even if later budgets would make up the rest. It exits with 1, prints no plan,
-and says what those trenches cost. The team can then raise that budget, or take back a promise.
+There are none.
 
 The owner has settled these:
 - **The five rates in legacy/mainext.c stand,** and README.md keeps its warning about them. A price
@@ -14,7 +11,11 @@ The owner has settled these:
   forbidden street at a junction.
 - **Two segments with different names are two streets,** even if they join the same junctions and one
   is forbidden.
-- **A nearly cheapest plan is enough.**
+- **A nearly cheapest plan is enough,** even though another order of applicants can give a cheaper one.
+- **A first budget that can't pay for the promises is refused,** even if later budgets, or a street
+  outside the plan, would do.
+- **A promised applicant under "Not connected" doesn't stop the run.**
+- **Other stray quotes, and other misspelled names, stay as README.md warns.**
 - **The program is for a neighborhood,** not a city.
 
 ## Rules that must always hold
@@ -77,7 +78,7 @@ The owner has settled these:
 - Since É is the same as an E with a mark, junctions named `École` and `école` are refused. Capitals
   in other alphabets just make two junctions.
 - If a row spans lines, a mistake in its cells is reported with the row's first line. A ditto mark is
-  reported with the line that it's on.
+  reported with the line that it's on, and ahead of any mistake in that file's other cells.
 - A segment that ends where it starts is never dug.
 - The only limit on size is that all the segments' prices, in paise, add up to a 64-bit number.
 - In rule 10, a way to a neighbor may cross the main at a junction, but doesn't run along it, since

@@ -41,8 +41,8 @@ ignored too,** so with the heading `promsied`, nobody is promised.
 `”` `‘` `’` `〃`, spaces and invisible characters aside. `D'Souza` and `2" Valve` are names. **Any other
 way of writing "the same" is taken for a name,** such as `do`, `ditto` or `same`.
 
-**A file with a bare ditto mark is refused,** in any column, used or not. That's a quote (`"`) that opens a
-cell, is followed, spaces aside, by a comma or the end of the line, and isn't closed on that line.
+**A file with a bare ditto mark is refused,** in any column, used or not. That's a quote (`"`) that
+opens a cell, is followed, spaces aside, by a comma or the line's end, and isn't closed on that line.
 Other quoted cells may span lines, as addresses do. So **any other stray quote can still join rows:**
 with `"rented` on one line and `2"` on a later one, the rows from one to the other are read as one.
 
@@ -58,8 +58,9 @@ input or a first budget that's too small for the promises, 2 for a wrong command
 can't be read, 3 if the output was lost, and 4 if a plan, a phase or a price failed its checks, which
 would be a bug.
 
-A grid of 2,000 segments takes under a second, 10,000 about 5, 20,000 about 15, and 50,000 about 90.
-A long, narrow area that's fed from one end can take four times as long.
+A grid of 2,000 segments takes under a second, 10,000 under 5, 20,000 under 15, and 50,000 under 90.
+A long, narrow area that's fed from one end can take four times as long. A road of 5,000 segments with
+a back lane takes 2 to 4 seconds, whichever way its rows are listed.
 
 ## Budgets
 Give `--budget RUPEES` once for each phase, up to twelve times, before or after the files. An amount
@@ -152,16 +153,17 @@ src/sheet.stet):
   with their junctions and the cost of the `later` trenches on their paths. None of them is promised.
 
 It's only tested that the report is of the two files and the budgets that were given, that its cells
-are laid out rightly as text, and that nothing else is printed.
+are laid out rightly as text, each on one line, and that nothing else is printed.
 
 **No saving is proved.** The rerouting makes passes over the plan, and it's only proved that it doesn't
-stop until a pass, with groups of up to four branches, reports no change. It's tested that a pass
-tries each branch with its nearest neighbors and finds their cheapest connection, and that rerouting
-a finished plan changes nothing.
+stop until a pass with groups of up to four branches, and one that looks across the main, have each
+reported no change. It's tested that each branch is tried with its nearest neighbors, on either side
+of the main, that their cheapest connection is found, that a long chain of savings takes only a pass
+or two, and that rerouting a finished plan changes nothing.
 
 **The rest is only tested:**
-- Reading the files, including who is promised, finding ditto marks, and which names are the same
-  junction or differ only in capitals.
+- Reading the files, including their headings, who is promised, finding ditto marks, and which names
+  are the same junction or differ only in capitals.
 - Reading the budgets, and the message that refuses one as too small.
 - That promises don't change the whole plan.
 - The C module's rates, and that its plan is the house-by-house one, which is compared with a plain
@@ -176,4 +178,5 @@ Tests read the printed report back in random towns, and a script checks a large 
 input.
 
 The new plan isn't always the cheapest possible, even for five houses. On large random grids it
-costs 5 to 16% less than the old.
+costs 5 to 16% less than the old. **Another order of applicants can give a cheaper plan:** one town
+cost 15% more in one order than in the opposite.
