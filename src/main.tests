@@ -1,68 +1,71 @@
 import system { FakeDisk, FakeEnv, FakeLog, FakeStdout }
 import ./old_module { Extensions, OldModule }
 
-const streets: [u8] = embed "../example/streets.csv"
-const applicants: [u8] = embed "../example/applicants.csv"
-const expected_plan: [u8] = embed "../example/plan.txt"
+pub data Outcome { exit_code: u8, output: Text, messages: List<Text> }
 
-fn example() -> FakeDisk {
-  var disk = FakeDisk.new()
-  disk.files["streets.csv"] = streets
-  disk.files["applicants.csv"] = applicants
-  disk
+pub const files = "streets.csv applicants.csv"
+
+// Runs the command line in a folder that has these two files.
+pub fn run_on(streets_csv: Str, applicants_csv: Str, line: Str = files) -> Outcome {
+  var disk = FakeDisk.new(), env = FakeEnv.new()
+  disk.files["streets.csv"] = streets_csv.bytes
+  disk.files["applicants.csv"] = applicants_csv.bytes
+  env.arguments = line.words().map(word => Text(word))
+  with Env = take env,
+      Fs, Disk = take disk,
+      Log = FakeLog.new(),
+      Stdout, Console = FakeStdout.new() {
+    exit_code = main()
+    output = Stdout.out.utf8() else panic("the report is text")
+    Outcome { exit_code, output, messages: Log.lines }
+  }
 }
 
-with Env = FakeEnv.new(),
-  Fs, Disk = example(),
-  Log = FakeLog.new(),
-  Stdout, Console = FakeStdout.new()
+pub fn printed(report: Str) -> Outcome { Outcome { exit_code: 0, output: report, messages: [] } }
 
-fn run_on_example() -> u8 {
-  Env.arguments = ["streets.csv", "applicants.csv"]
-  main()
+pub fn refused(exit_code: u8, message: Str) -> Outcome {
+  Outcome { exit_code, output: "", messages: ["trenches: {message}"] }
 }
+
+const streets: Str = embed "../example/streets.csv"
+const applicants: Str = embed "../example/applicants.csv"
+const expected_plan: Str = embed "../example/plan.txt"
+const expected_phases: Str = embed "../example/phases.txt"
 
 test "the example's plan is printed" {
-  expect run_on_example() == 0 and Log.lines.is_empty()
-  expect Stdout.out == expected_plan
+  expect run_on(streets, applicants) == printed(expected_plan)
+}
+
+test "the example is split into two phases" {
+  expect run_on(streets, applicants, "{files} --budget 1,00,000 --budget 2,05,000")
+    == printed(expected_phases)
 }
 
 test "a mistake in the streets names that file" {
-  Fs.files["streets.csv"] = applicants
-  expect run_on_example() == 1 and Stdout.out == ""
-  expect Log.lines == ["trenches: streets.csv: no column is named segment, on line 1"]
+  expect run_on(applicants, applicants)
+    == refused(1, "streets.csv: no column is named segment, on line 1")
 }
 
 test "a mistake in the applicants names that file" {
-  Fs.files["applicants.csv"] = concat([applicants, "Khan,Well\n"])
-  expect run_on_example() == 1 and Stdout.out == ""
-  expect Log.lines == ["trenches: applicants.csv: applicant Khan is listed twice, on line 9"]
+  expect run_on(streets, applicants + "Khan,Well\n")
+    == refused(1, "applicants.csv: applicant Khan is listed twice, on line 9")
 }
 
 test "a file that can't be read is reported" {
-  Env.arguments = ["streets.csv", "lost.csv"]
-  expect main() == 2 and Log.lines == ["trenches: lost.csv: no such file or folder"]
+  expect run_on(streets, applicants, "streets.csv lost.csv")
+    == refused(2, "lost.csv: no such file or folder")
 }
 
 test "nothing is printed if a plan breaks a rule" {
   OldModule.extend.answer_next(Extensions { dug: [9], cost: 105_000 })  // This is the Bazaar.
-  expect run_on_example() == 4 and Stdout.out == ""
-  expect Log.lines == ["trenches: a bug spoiled the plan: a trench isn't on an open street"]
+  expect run_on(streets, applicants)
+    == refused(4, "a bug spoiled the plan: a trench isn't on an open street")
 }
 
 test "nothing is printed if the prices and the rates disagree" {
   OldModule.price.answer_next(1)
-  expect run_on_example() == 4 and Stdout.out == ""
-  expect Log.lines == [
-    "trenches: a bug spoiled the plan: a segment's price isn't its length at the one rate for its surface",
-  ]
-}
-
-fn run_on(streets_csv: Str, applicants_csv: Str) -> u8 {
-  Fs.files["streets.csv"] = streets_csv.bytes
-  Fs.files["applicants.csv"] = applicants_csv.bytes
-  Env.arguments = ["streets.csv", "applicants.csv"]
-  main()
+  problem = "a segment's price isn't its length at the one rate for its surface"
+  expect run_on(streets, applicants) == refused(4, "a bug spoiled the plan: {problem}")
 }
 
 const lane = """
@@ -77,8 +80,7 @@ const ditto = "a ditto mark (\") has to be written out in full"
 
 test "ditto marks among the applicants are refused" {
   noted = "applicant,junction,note\nRao,C,corner plot\nShah,C,\"\nIyer,D,\"\nDas,C,rented\n"
-  expect run_on(lane, noted) == 1 and Stdout.out == ""
-  expect Log.lines == ["trenches: applicants.csv: {ditto}, on line 3"]
+  expect run_on(lane, noted) == refused(1, "applicants.csv: {ditto}, on line 3")
 }
 
 test "ditto marks among the streets are refused" {
@@ -90,8 +92,8 @@ test "ditto marks among the streets are refused" {
     L3,7,A,D,500,concrete,open
 
     """
-  expect run_on(with_wards, "applicant,junction\nRao,D\n") == 1 and Stdout.out == ""
-  expect Log.lines == ["trenches: streets.csv: {ditto}, on line 3"]
+  expect run_on(with_wards, "applicant,junction\nRao,D\n")
+    == refused(1, "streets.csv: {ditto}, on line 3")
 }
 
 test "ditto marks that a spreadsheet saved don't join two streets" {
@@ -105,8 +107,8 @@ test "ditto marks that a spreadsheet saved don't join two streets" {
     L5,A,D,10,earth,open
 
     """
-  expect run_on(saved, "applicant,junction\nRao,R\n") == 1 and Stdout.out == ""
-  expect Log.lines == ["trenches: streets.csv: {ditto}, on line 4"]
+  expect run_on(saved, "applicant,junction\nRao,R\n")
+    == refused(1, "streets.csv: {ditto}, on line 4")
 }
 
 const two_lanes_from_b = """
@@ -118,10 +120,8 @@ const two_lanes_from_b = """
   """
 
 test "-do- isn't an applicant's junction" {
-  expect run_on(two_lanes_from_b, "applicant,junction\nRao,C\nShah, -Do- \n") == 1
-  expect Stdout.out == ""
-  expect Log.lines
-    == ["trenches: applicants.csv: a ditto mark (-Do-) has to be written out in full, on line 3"]
+  expect run_on(two_lanes_from_b, "applicant,junction\nRao,C\nShah, -Do- \n")
+    == refused(1, "applicants.csv: a ditto mark (-Do-) has to be written out in full, on line 3")
 }
 
 test "a name may have a quote in it, and a note may be a saved ditto mark" {
@@ -139,8 +139,7 @@ test "a name may have a quote in it, and a note may be a saved ditto mark" {
     Iyer,D,-do-
 
     """
-  expect run_on(with_valve, noted) == 0
-  expect Stdout.out == """
+  expect run_on(with_valve, noted) == printed("""
     Preliminary trench plan. Pipe sizes are left to the engineers.
     Applicants connected: 3 of 3
 
@@ -164,13 +163,12 @@ test "a name may have a quote in it, and a note may be a saved ditto mark" {
     New, shared trenches  20,500.00
     Saving                     0.00
 
-    """
+    """)
 }
 
 test "an address may span lines, or begin with a comma" {
   addressed = "applicant,address,junction\nRao,\"12, Tank Rd,\nPune\n\",C\nDas,\", rear\",D\n"
-  expect run_on(lane, addressed) == 0
-  expect Stdout.out == """
+  expect run_on(lane, addressed) == printed("""
     Preliminary trench plan. Pipe sizes are left to the engineers.
     Applicants connected: 2 of 2
 
@@ -194,15 +192,14 @@ test "an address may span lines, or begin with a comma" {
     New, shared trenches  9,000.00
     Saving                    0.00
 
-    """
+    """)
 }
 
 test "names that were typed on two lines are printed on one" {
   streets_csv = "segment,from,to,length_m,surface,status\nM,A,B,10,earth,main\n"
     + "\"Temple\r\nLane\",B,\"Old \n  Well\",10,earth,open\n"
   applicants_csv = "applicant,junction\n\"Rao\nFlat 2\",Old Well\nShah\tFlat 3,\"New\nWell\"\n"
-  expect run_on(streets_csv, applicants_csv) == 0
-  expect Stdout.out == """
+  expect run_on(streets_csv, applicants_csv) == printed("""
     Preliminary trench plan. Pipe sizes are left to the engineers.
     Applicants connected: 1 of 2
 
@@ -229,7 +226,7 @@ test "names that were typed on two lines are printed on one" {
     New, shared trenches  4,500.00
     Saving                    0.00
 
-    """
+    """)
 }
 
 test "a street that ends at Well and one that begins at well are refused" {
@@ -241,9 +238,8 @@ test "a street that ends at Well and one that begins at well are refused" {
     L3,A,D,500,concrete,open
 
     """
-  expect run_on(mistyped, "applicant,junction\nRao,D\n") == 1 and Stdout.out == ""
-  expect Log.lines
-    == ["trenches: streets.csv: junctions Well and well differ only in their capitals, on line 4"]
+  expect run_on(mistyped, "applicant,junction\nRao,D\n")
+    == refused(1, "streets.csv: junctions Well and well differ only in their capitals, on line 4")
 }
 
 test "capitals tell segments and applicants apart, and an applicant at well is only listed" {
@@ -254,8 +250,7 @@ test "capitals tell segments and applicants apart, and an applicant at well is o
     lane,Well,B,10.00,earth,forbidden
 
     """
-  expect run_on(two_lanes, "applicant,junction\nRao,Well\nrao,well\n") == 0
-  expect Stdout.out == """
+  expect run_on(two_lanes, "applicant,junction\nRao,Well\nrao,well\n") == printed("""
     Preliminary trench plan. Pipe sizes are left to the engineers.
     Applicants connected: 1 of 2
 
@@ -282,13 +277,12 @@ test "capitals tell segments and applicants apart, and an applicant at well is o
     New, shared trenches  15,000.00
     Saving                     0.00
 
-    """
+    """)
 }
 
 test "empty rows are skipped and counted, but a row with only a note isn't skipped" {
-  expect run_on(lane, "applicant,junction,note\n,,\nRao,C,\n,,\n,,call back\n") == 1
-  expect Stdout.out == ""
-  expect Log.lines == ["trenches: applicants.csv: applicant: can't be blank, on line 5"]
+  expect run_on(lane, "applicant,junction,note\n,,\nRao,C,\n,,\n,,call back\n")
+    == refused(1, "applicants.csv: applicant: can't be blank, on line 5")
 }
 
 test "a spreadsheet with empty rows, and statuses in capitals, is planned" {
@@ -304,8 +298,7 @@ test "a spreadsheet with empty rows, and statuses in capitals, is planned" {
     ,,,,,,,
 
     """
-  expect run_on(exported, "applicant,junction\n,\nRao,D\n,\n,\n") == 0
-  expect Stdout.out == """
+  expect run_on(exported, "applicant,junction\n,\nRao,D\n,\n,\n") == printed("""
     Preliminary trench plan. Pipe sizes are left to the engineers.
     Applicants connected: 1 of 1
 
@@ -329,7 +322,7 @@ test "a spreadsheet with empty rows, and statuses in capitals, is planned" {
     New, shared trenches  9,000.00
     Saving                    0.00
 
-    """
+    """)
 }
 
 test "two lanes that leave the main together come to share a trench" {
@@ -352,8 +345,7 @@ test "two lanes that leave the main together come to share a trench" {
 
     """
   houses = "A B C D X Y Z W".words().map(junction => "House {junction},{junction}\n")
-  expect run_on(lanes, "applicant,junction\n" + houses.join("")) == 0
-  expect Stdout.out == """
+  expect run_on(lanes, "applicant,junction\n" + houses.join("")) == printed("""
     Preliminary trench plan. Pipe sizes are left to the engineers.
     Applicants connected: 8 of 8
 
@@ -386,7 +378,7 @@ test "two lanes that leave the main together come to share a trench" {
     New, shared trenches  10,800.00
     Saving                   900.00
 
-    """
+    """)
 }
 
 const flats = """
@@ -400,46 +392,33 @@ const flats = """
 
 const flats_applicants = "applicant,junction\nRao,C\nShah,E\nIyer,E\nDas,E\n"
 
-// The command line names the files as streets.csv and applicants.csv.
-fn run_line(line: Str, streets_csv: Str = flats, applicants_csv: Str = flats_applicants) -> u8 {
-  Fs.files["streets.csv"] = streets_csv.bytes
-  Fs.files["applicants.csv"] = applicants_csv.bytes
-  Env.arguments = line.words().map(word => Text(word))
-  main()
+fn is_refused_for_its_budget(outcome: Outcome) -> Bool {
+  outcome.exit_code == 2
+    and outcome.output == ""
+    and outcome.messages.size == 1
+    and outcome.messages[0].contains("budget")
 }
 
 test "a budget that isn't an amount is refused" {
   amount = each("100,200", "-1", "1.234", "10000000000", "plenty", "2 lakh", "", "--budget 5", "-x")
-  expect run_line("streets.csv applicants.csv --budget {amount}") == 2 and Stdout.out == ""
-  expect Log.lines.size == 1 and Log.lines[0].contains("budget")
+  expect is_refused_for_its_budget(run_on(flats, flats_applicants, "{files} --budget {amount}"))
 }
 
 test "a budget whose amount was forgotten is refused, though a file comes next" {
-  expect run_line("--budget streets.csv applicants.csv") == 2 and Stdout.out == ""
-  expect Log.lines.size == 1 and Log.lines[0].contains("budget")
+  expect is_refused_for_its_budget(run_on(flats, flats_applicants, "--budget {files}"))
 }
 
 test "twelve budgets are taken" {
-  expect run_line("streets.csv applicants.csv" + " --budget 1000".repeat(12)) == 0
+  expect run_on(flats, flats_applicants, files + " --budget 1000".repeat(12)).exit_code == 0
 }
 
 test "a thirteenth budget is refused" {
-  expect run_line("streets.csv applicants.csv" + " --budget 1000".repeat(13)) == 2
-  expect Stdout.out == ""
-  expect Log.lines == ["trenches: --budget: can't be given more than twelve times (see --help)"]
-}
-
-const expected_phases: [u8] = embed "../example/phases.txt"
-
-test "the example is split into two phases" {
-  Env.arguments = ["streets.csv", "applicants.csv", "--budget", "1,00,000", "--budget", "2,05,000"]
-  expect main() == 0 and Log.lines.is_empty()
-  expect Stdout.out == expected_phases
+  expect run_on(flats, flats_applicants, files + " --budget 1000".repeat(13))
+    == refused(2, "--budget: can't be given more than twelve times (see --help)")
 }
 
 test "without a budget, the report has nothing about phases" {
-  expect run_line("streets.csv applicants.csv") == 0
-  expect Stdout.out == """
+  expect run_on(flats, flats_applicants) == printed("""
     Preliminary trench plan. Pipe sizes are left to the engineers.
     Applicants connected: 4 of 4
 
@@ -464,12 +443,11 @@ test "without a budget, the report has nothing about phases" {
     New, shared trenches  35,500.00
     Saving                     0.00
 
-    """
+    """)
 }
 
 test "a budget goes to three flats, and not to the cheaper house that applied first" {
-  expect run_line("streets.csv applicants.csv --budget 31000") == 0
-  expect Stdout.out == """
+  expect run_on(flats, flats_applicants, "{files} --budget 31000") == printed("""
     Preliminary trench plan. Pipe sizes are left to the engineers.
     Applicants connected: 4 of 4
     Connected within the budgets: 3 of 4
@@ -511,12 +489,12 @@ test "a budget goes to three flats, and not to the cheaper house that applied fi
     Applicant  Junction  Rupees still to dig
     Rao        C                    4,500.00
 
-    """
+    """)
 }
 
 test "budgets may come before the files, and what's left over is carried on" {
-  expect run_line("--budget 30,999.99 --budget 0 --budget 4500.01 streets.csv applicants.csv") == 0
-  expect Stdout.out == """
+  line = "--budget 30,999.99 --budget 0 --budget 4500.01 {files}"
+  expect run_on(flats, flats_applicants, line) == printed("""
     Preliminary trench plan. Pipe sizes are left to the engineers.
     Applicants connected: 4 of 4
     Connected within the budgets: 4 of 4
@@ -558,7 +536,7 @@ test "budgets may come before the files, and what's left over is carried on" {
     later   0.00    0.00   0.00     0.00      0.00   0.00
     Total  10.00   20.00  10.00     0.00      0.00  40.00
 
-    """
+    """)
 }
 
 test "the cheaper choice goes first, and then the earlier applicant" {
@@ -571,12 +549,7 @@ test "the cheaper choice goes first, and then the earlier applicant" {
 
     """
   applicants_csv = "applicant,junction\nRao,E\nShah,D\nIyer,C\nDas,C\nKhan,E\nPatel,D\n"
-  expect run_line(
-    "streets.csv applicants.csv --budget 10000 --budget 8500",
-    streets_csv,
-    applicants_csv,
-  ) == 0
-  expect Stdout.out == """
+  expect run_on(streets_csv, applicants_csv, "{files} --budget 10000 --budget 8500") == printed("""
     Preliminary trench plan. Pipe sizes are left to the engineers.
     Applicants connected: 6 of 6
     Connected within the budgets: 4 of 6
@@ -621,7 +594,7 @@ test "the cheaper choice goes first, and then the earlier applicant" {
     Rao        E                    9,004.50
     Khan       E                    9,004.50
 
-    """
+    """)
 }
 
 test "those on the main or cut off are in no phase, and aren't waiting" {
@@ -632,8 +605,7 @@ test "those on the main or cut off are in no phase, and aren't waiting" {
 
     """
   applicants_csv = "applicant,junction\nRao,A\nShah,C\nIyer,Z\n"
-  expect run_line("streets.csv applicants.csv --budget 500.5", streets_csv, applicants_csv) == 0
-  expect Stdout.out == """
+  expect run_on(streets_csv, applicants_csv, "{files} --budget 500.5") == printed("""
     Preliminary trench plan. Pipe sizes are left to the engineers.
     Applicants connected: 1 of 3
     Connected within the budgets: 1 of 3
@@ -674,7 +646,7 @@ test "those on the main or cut off are in no phase, and aren't waiting" {
     later   0.00    0.00   0.00     0.00      0.00   0.00
     Total   0.00    0.00   0.00     0.00      0.00   0.00
 
-    """
+    """)
 }
 
 const clinic = """
@@ -688,24 +660,22 @@ const clinic = """
 
 test "a promise that isn't yes or no is refused, with or without a budget" {
   applicants_csv = "applicant,junction,promised\nIyer,Well,no\nHealth Centre,Clinic,by March\n"
-  line = "streets.csv applicants.csv" + each("", " --budget 1,00,000")
-  expect run_line(line, clinic, applicants_csv) == 1 and Stdout.out == ""
-  expect Log.lines == ["trenches: applicants.csv: promised: must be yes, no or empty, on line 3"]
+  line = files + each("", " --budget 1,00,000")
+  expect run_on(clinic, applicants_csv, line)
+    == refused(1, "applicants.csv: promised: must be yes, no or empty, on line 3")
 }
 
 test "two columns of promises are refused" {
   applicants_csv = "applicant,promised,junction,promised\nHealth Centre,yes,Clinic,no\n"
-  expect run_line("streets.csv applicants.csv --budget 1,00,000", clinic, applicants_csv) == 1
-  expect Stdout.out == ""
-  expect Log.lines == ["trenches: applicants.csv: two columns have the same name, on line 1"]
+  expect run_on(clinic, applicants_csv, "{files} --budget 1,00,000")
+    == refused(1, "applicants.csv: two columns have the same name, on line 1")
 }
 
 test "invisible characters in the headings don't lose a promise" {
   streets_csv = two_lanes_from_b.replace("from", "fr\u{ad}om")
   applicants_csv =
     "applicant,junction\u{200b},\u{200e}promised,Promised by\nRao,C,,\nShah,D,yes,ward office\n"
-  expect run_line("streets.csv applicants.csv --budget 4500", streets_csv, applicants_csv) == 0
-  expect Stdout.out == """
+  expect run_on(streets_csv, applicants_csv, "{files} --budget 4500") == printed("""
     Preliminary trench plan. Pipe sizes are left to the engineers.
     Applicants connected: 2 of 2
     Connected within the budgets: 1 of 2
@@ -746,22 +716,23 @@ test "invisible characters in the headings don't lose a promise" {
     Applicant  Junction  Rupees still to dig
     Rao        C                    4,500.00
 
-    """
+    """)
 }
 
 test "a promise is kept, though its heading begins with a left-to-right mark" {
   applicants_csv = "applicant,junction,\u{200e}promised\nRao,C,\nShah,D,yes\n"
-  expect run_line("streets.csv applicants.csv --budget 4500", two_lanes_from_b, applicants_csv) == 0
-  expect Stdout.out.ends_with("Rupees still to dig\nRao        C                    4,500.00\n")
+  outcome = run_on(two_lanes_from_b, applicants_csv, "{files} --budget 4500")
+  expect outcome.exit_code == 0
+  expect outcome.output.ends_with("Rupees still to dig\nRao        C                    4,500.00\n")
 }
 
 test "a heading that's nearly promised is refused, with or without a budget" {
   applicants_csv = "applicant,junction,Promised?\nRao,C,\nShah,D,yes\n"
-  line = "streets.csv applicants.csv" + each("", " --budget 4500")
-  expect run_line(line, two_lanes_from_b, applicants_csv) == 1 and Stdout.out == ""
-  expect Log.lines == [
-    "trenches: applicants.csv: no column is named promised, but one is named Promised?, on line 1",
-  ]
+  line = files + each("", " --budget 4500")
+  expect run_on(two_lanes_from_b, applicants_csv, line) == refused(
+    1,
+    "applicants.csv: no column is named promised, but one is named Promised?, on line 1",
+  )
 }
 
 const clinic_applicants = """
@@ -774,20 +745,16 @@ const clinic_applicants = """
   """
 
 test "a first budget that's too small for the promises is refused, with what they cost" {
-  line = "streets.csv applicants.csv --budget 79,999.99" + each("", " --budget 5,00,000")
-  expect run_line(line, clinic, clinic_applicants) == 1 and Stdout.out == ""
-  expect Log.lines == [
-    "trenches: the first budget is 79,999.99, but the promised applicants' trenches cost 80,000.00",
-  ]
+  line = "{files} --budget 79,999.99" + each("", " --budget 5,00,000")
+  expect run_on(clinic, clinic_applicants, line) == refused(
+    1,
+    "the first budget is 79,999.99, but the promised applicants' trenches cost 80,000.00",
+  )
 }
 
 test "a promised health centre comes before a lane of houses" {
-  expect run_line(
-    "streets.csv applicants.csv --budget 1,00,000 --budget 30,000",
-    clinic,
-    clinic_applicants,
-  ) == 0
-  expect Stdout.out == """
+  line = "{files} --budget 1,00,000 --budget 30,000"
+  expect run_on(clinic, clinic_applicants, line) == printed("""
     Preliminary trench plan. Pipe sizes are left to the engineers.
     Applicants connected: 4 of 4
     Connected within the budgets: 3 of 4
@@ -831,7 +798,7 @@ test "a promised health centre comes before a lane of houses" {
     Applicant  Junction  Rupees still to dig
     Patel      Tank                27,000.00
 
-    """
+    """)
 }
 
 test "promised applicants pay once for a shared trench, which connects those on its way" {
@@ -854,8 +821,7 @@ test "promised applicants pay once for a shared trench, which connects those on 
     Yes,Health Centre,Clinic
 
     """
-  expect run_line("streets.csv applicants.csv --budget 1,83,400", streets_csv, applicants_csv) == 0
-  expect Stdout.out == """
+  expect run_on(streets_csv, applicants_csv, "{files} --budget 1,83,400") == printed("""
     Preliminary trench plan. Pipe sizes are left to the engineers.
     Applicants connected: 6 of 6
     Connected within the budgets: 3 of 6
@@ -900,7 +866,7 @@ test "promised applicants pay once for a shared trench, which connects those on 
     Khan       Well                18,000.00
     Patel      Well                18,000.00
 
-    """
+    """)
 }
 
 const trunk = """
@@ -925,12 +891,7 @@ test "after the promises, a tie goes to the earliest applicant" {
     Nair,Well,
 
     """
-  expect run_line(
-    "streets.csv applicants.csv --budget 1,77,000 --budget 18,000",
-    trunk,
-    applicants_csv,
-  ) == 0
-  expect Stdout.out == """
+  expect run_on(trunk, applicants_csv, "{files} --budget 1,77,000 --budget 18,000") == printed("""
     Preliminary trench plan. Pipe sizes are left to the engineers.
     Applicants connected: 6 of 6
     Connected within the budgets: 5 of 6
@@ -976,7 +937,7 @@ test "after the promises, a tie goes to the earliest applicant" {
     Applicant  Junction  Rupees still to dig
     Rao        Tank                18,000.00
 
-    """
+    """)
 }
 
 test "the rest of the first budget may branch off a promised applicant's trench" {
@@ -988,12 +949,7 @@ test "the rest of the first budget may branch off a promised applicant's trench"
     Health Centre,Clinic,yes
 
     """
-  expect run_line(
-    "streets.csv applicants.csv --budget 1,94,999.99 --budget 0.01",
-    trunk,
-    applicants_csv,
-  ) == 0
-  expect Stdout.out == """
+  expect run_on(trunk, applicants_csv, "{files} --budget 1,94,999.99 --budget 0.01") == printed("""
     Preliminary trench plan. Pipe sizes are left to the engineers.
     Applicants connected: 4 of 4
     Connected within the budgets: 3 of 4
@@ -1039,7 +995,7 @@ test "the rest of the first budget may branch off a promised applicant's trench"
     Applicant  Junction  Rupees still to dig
     Rao        Tank                18,000.00
 
-    """
+    """)
 }
 
 test "a promise changes nothing for those on the main or cut off" {
@@ -1052,8 +1008,7 @@ test "a promise changes nothing for those on the main or cut off" {
     Health Centre,Clinic,no
 
     """
-  expect run_line("streets.csv applicants.csv --budget 50,000", streets_csv, applicants_csv) == 0
-  expect Stdout.out == """
+  expect run_on(streets_csv, applicants_csv, "{files} --budget 50,000") == printed("""
     Preliminary trench plan. Pipe sizes are left to the engineers.
     Applicants connected: 3 of 4
     Connected within the budgets: 2 of 4
@@ -1102,12 +1057,11 @@ test "a promise changes nothing for those on the main or cut off" {
     Applicant      Junction  Rupees still to dig
     Health Centre  Clinic              80,000.00
 
-    """
+    """)
 }
 
 test "without a budget, promises don't show in the report" {
-  expect run_line("streets.csv applicants.csv", clinic, clinic_applicants) == 0
-  expect Stdout.out == """
+  expect run_on(clinic, clinic_applicants) == printed("""
     Preliminary trench plan. Pipe sizes are left to the engineers.
     Applicants connected: 4 of 4
 
@@ -1132,5 +1086,5 @@ test "without a budget, promises don't show in the report" {
     New, shared trenches  1,52,000.00
     Saving                       0.00
 
-    """
+    """)
 }
