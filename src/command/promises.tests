@@ -89,16 +89,17 @@ test "a promised health centre comes before a lane of houses" {
     """)
 }
 
-test "promised applicants pay once for a shared trench, which connects those on its way" {
-  streets_csv = """
-    segment,from,to,length_m,surface,status
-    Main Rd,Depot,Chowk,100.00,bitumen,main
-    Trunk Rd,Chowk,Fork,100.00,paver,open
-    School Lane,Fork,School,20.00,earth,open
-    Clinic Lane,Fork,Clinic,30.50,gravel,open
-    Well Lane,Depot,Well,40.00,earth,open
+const school_and_clinic = """
+  segment,from,to,length_m,surface,status
+  Main Rd,Depot,Chowk,100.00,bitumen,main
+  Trunk Rd,Chowk,Fork,100.00,paver,open
+  School Lane,Fork,School,20.00,earth,open
+  Clinic Lane,Fork,Clinic,30.50,gravel,open
+  Well Lane,Depot,Well,40.00,earth,open
 
-    """
+  """
+
+test "promised applicants pay once for a shared trench, which connects those on its way" {
   applicants_csv = """
     Promised,applicant,junction
     ,Iyer,Well
@@ -109,7 +110,8 @@ test "promised applicants pay once for a shared trench, which connects those on 
     Yes,Health Centre,Clinic
 
     """
-  expect run_on(streets_csv, applicants_csv, "{files} --budget 1,83,400") == printed("""
+  line = "{files} --budget 1,83,400"
+  expect run_on(school_and_clinic, applicants_csv, line) == printed("""
     Preliminary trench plan. Pipe sizes are left to the engineers.
     Applicants connected: 6 of 6
     Connected within the budgets: 3 of 6
@@ -155,6 +157,20 @@ test "promised applicants pay once for a shared trench, which connects those on 
     Patel      Well                18,000.00
 
     """)
+}
+
+test "a first budget that's a paisa short of a shared trench and two lanes is refused" {
+  applicants_csv = """
+    applicant,junction,promised
+    Iyer,Well,
+    Primary School,School,yes
+    Health Centre,Clinic,yes
+
+    """
+  line = "{files} --budget 1,83,399.99 --budget 5,00,000"
+  problem =
+    "the first budget is 1,83,399.99, but the promised applicants' trenches cost 1,83,400.00"
+  expect run_on(school_and_clinic, applicants_csv, line) == refused(1, problem)
 }
 
 const trunk = """

@@ -321,3 +321,59 @@ test "a heading that's nearly promised is refused, with or without a budget" {
     "applicants.csv: no column is named promised, but one is named Promised?, on line 1",
   )
 }
+
+test "columns may come in any order, and a name may be typed in two ways" {
+  streets_csv = "\u{feff}Status,Ward, To ,FROM,Segment,Surface,Length_m,Ward\r\n"
+    + "main,7,B,A,M,Bitumen,100,\r\n"
+    + "open,7, \"Café Corner\" ,B,\"Lane 1, east\",GRAVEL,12.5\u{a0},\r\n"
+    + "open,7,Old Well,Cafe\u{301}  Corner,Lane 2,Earth,20,x\r\n"
+  applicants_csv = "Phone,Junction,Applicant,Phone\r\n98450,Old\u{a0}Well,Rao,98451\r\n,Cafe\u{301} Corner\u{200b},Shah,"
+  expect run_on(streets_csv, applicants_csv) == printed("""
+    Preliminary trench plan. Pipe sizes are left to the engineers.
+    Applicants connected: 2 of 2
+
+    Trenches, outward from the main
+    Segment       From         To           Surface  Metres     Rupees  Serves  Applicants at its end
+    Lane 1, east  B (main)     Café Corner  gravel    12.50  10,000.00       2  Shah
+    Lane 2        Café Corner  Old Well     earth     20.00   9,000.00       1  Rao
+
+    Lengths by surface
+    Surface   Rupees/m  Metres     Rupees  Old metres  Old rupees
+    earth       450.00   20.00   9,000.00       20.00    9,000.00
+    gravel      800.00   12.50  10,000.00       12.50   10,000.00
+    paver     1,500.00    0.00       0.00        0.00        0.00
+    bitumen   2,600.00    0.00       0.00        0.00        0.00
+    concrete  4,200.00    0.00       0.00        0.00        0.00
+    Total                32.50  19,000.00       32.50   19,000.00
+
+    Costs
+    Plan                     Rupees
+    Old, house by house   19,000.00
+    New, shared trenches  19,000.00
+    Saving                     0.00
+
+    """)
+}
+
+test "a ditto is reported on its own line, ahead of a name that's listed twice above it" {
+  addressed = "applicant,address,junction\nRao,,C\nRao,,D\nShah,\"12, Tank Rd,\nPune\",”\n"
+  expect run_on(lane, addressed)
+    == refused(1, "applicants.csv: a ditto mark (”) has to be written out in full, on line 5")
+}
+
+test "a ditto mark is reported ahead of a stray quote above it" {
+  expect run_on(lane, "applicant,note,junction\nRao,pipe 2\",C\nShah,\",D\n")
+    == refused(1, "applicants.csv: {ditto}, on line 3")
+}
+
+test "a forbidden street with an unknown surface is refused" {
+  known = "earth, gravel, paver, bitumen, concrete"
+  expect run_on(lane + "Bazaar,A,D,5,marble,forbidden\n", "applicant,junction\nRao,D\n")
+    == refused(1, "streets.csv: marble has no rate (the surfaces are {known}), on line 5")
+}
+
+test "streets with no main are refused" {
+  streets_csv = "segment,from,to,length_m,surface,status\nL1,B,C,10,earth,open\n"
+  expect run_on(streets_csv, "applicant,junction\nRao,C\n")
+    == refused(1, "streets.csv: no segment has the status main")
+}
