@@ -1,6 +1,6 @@
 import ./design { Design }
 import ./helpers { model_phase, random_tree, sketch }
-import ./input
+import ./town { Town }
 
 // The junctions, in alphabetical order, that get gas for the price of so many metres of earth.
 fn chosen(streets: Str, houses: Str, metres: Int) -> Text {
@@ -36,14 +36,14 @@ test "a tie goes to the earliest applicant whom only one choice connects" {
 }
 
 test "among two hundred equal frontages, the earliest applicants are connected" {
-  var streets_csv = "segment,from,to,length_m,surface,status\nmain,M,N,1,earth,main\n"
-  var applicants_csv = "applicant,junction\n"
+  var town = Town {}
+  town.add_main("main", "M", "N")
   for id in 0..200 {
-    streets_csv.add("S{id},N,J{id},1,earth,open\n")
-    applicants_csv.add("H{id},J{id * 77 % 200}\n")
+    town.add_street("S{id}", "N", "J{id}", 1)
+    town.add_applicant("H{id}", "J{id * 77 % 200}")
   }
 
-  survey = input.read_survey(streets_csv, applicants_csv)
+  survey = town.survey()
   expect junctions_to_feed(Design.of(survey).new_plan, survey.on_main, 130 * 450)
     == Set.of(survey.applicants[..130].map(applicant => applicant.junction))
 }

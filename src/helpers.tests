@@ -1,23 +1,32 @@
 import random
-import ./input
 import ./plan { Plan }
-import ./survey { Junction, Segment, SegmentId, Survey }
+import ./survey { Junction, Segment, SegmentId, Status, Survey }
+import ./town { Town }
 
 // Builds a Survey from a sketch, such as "M=N, N-A 10, A#B 5", where = is the main, - is an open
 // street and # is a forbidden one. The number is its metres of earth. A junction's name is one
 // letter, a segment's is its two, and `houses` has a letter for each applicant.
 pub fn sketch(streets: Str, houses: Str) -> Survey {
-  var streets_csv = "segment,from,to,length_m,surface,status\n"
+  var town = Town {}
   for street in streets.split(',') {
     (ends, metres) = street.trim().cut(' ')
-    (from, to) = (Char(ends[0]), Char(ends[2]))
-    status = if ends[1] == '=' { "main" } else if ends[1] == '#' { "forbidden" } else { "open" }
-    streets_csv.add("{from}{to},{from},{to},{metres else "1"},earth,{status}\n")
+    (from, to) = (ends[..1], ends[2..])
+    status: Status = if ends[1] == '=' {
+      :main
+    } else if ends[1] == '#' {
+      :forbidden
+    } else {
+      :open
+    }
+
+    town.add_street(from + to, from, to, metres else "1", status: status)
   }
 
-  var applicants_csv = "applicant,junction\n"
-  for index, junction in houses.bytes { applicants_csv.add("house {index + 1},{Char(junction)}\n") }
-  input.read_survey(streets_csv, applicants_csv)
+  for index, junction in houses.bytes {
+    town.add_applicant("house {index + 1}", "{Char(junction)}")
+  }
+
+  town.survey()
 }
 
 // Finds segments by their names, as in "NA AB".
@@ -38,37 +47,42 @@ pub fn random_town(
   house_count: Size,
   longest: Size,
 ) -> Survey {
-  var rng = random.new(seed), streets_csv = "segment,from,to,length_m,surface,status\n"
+  var rng = random.new(seed), town = Town {}
   for id in 0..segment_count {
     kind = rng.below(16)
-    status = if id == 0 or kind == 0 { "main" } else if kind < 3 { "forbidden" } else { "open" }
-    ends = "J{rng.below(junction_count)},J{rng.below(junction_count)}"
-    streets_csv.add("S{id},{ends},{1 + rng.below(longest)},{surfaces[rng.below(5)]},{status}\n")
+    status: Status = if id == 0 or kind == 0 {
+      :main
+    } else if kind < 3 {
+      :forbidden
+    } else {
+      :open
+    }
+
+    (from, to) = ("J{rng.below(junction_count)}", "J{rng.below(junction_count)}")
+    town.add_street("S{id}", from, to, 1 + rng.below(longest), surfaces[rng.below(5)], status)
   }
 
-  var applicants_csv = "applicant,junction\n"
-  for id in 0..house_count { applicants_csv.add("H{id},J{rng.below(junction_count)}\n") }
-  input.read_survey(streets_csv, applicants_csv)
+  for id in 0..house_count { town.add_applicant("H{id}", "J{rng.below(junction_count)}") }
+  town.survey()
 }
 
 // Square blocks of similar streets, with the main at one corner. Many routes cost nearly the same,
 // so there's far more to reroute than in a random town.
 pub fn random_grid(seed: u64, side: Size, house_count: Size) -> Survey {
-  var rng = random.new(seed)
-  var streets_csv = "segment,from,to,length_m,surface,status\nmain,M,J0,1,earth,main\n"
+  var rng = random.new(seed), town = Town {}
+  town.add_main("main", "M", "J0")
   for at in 0..side * side {
     if (at + 1) % side > 0 {
-      streets_csv.add("E{at},J{at},J{at + 1},{20 + rng.below(20)},earth,open\n")
+      town.add_street("E{at}", "J{at}", "J{at + 1}", 20 + rng.below(20))
     }
 
     if at >= side {
-      streets_csv.add("N{at},J{at},J{at - side},{20 + rng.below(20)},earth,open\n")
+      town.add_street("N{at}", "J{at}", "J{at - side}", 20 + rng.below(20))
     }
   }
 
-  var applicants_csv = "applicant,junction\n"
-  for id in 0..house_count { applicants_csv.add("H{id},J{rng.below(side * side)}\n") }
-  input.read_survey(streets_csv, applicants_csv)
+  for id in 0..house_count { town.add_applicant("H{id}", "J{rng.below(side * side)}") }
+  town.survey()
 }
 
 // The reverse of `ids`, in alphabetical order.
@@ -113,18 +127,17 @@ pub fn houses_with_gas(survey: Survey, dug: [Segment]) -> Int {
 
 // A town whose open streets form a tree, with few lengths, so that many choices of them tie.
 pub fn random_tree(seed: u64, segment_count: Size, house_count: Size, longest: Size) -> Survey {
-  var rng = random.new(seed)
-  var streets_csv = "segment,from,to,length_m,surface,status\nmain,J0,J1,1,earth,main\n"
+  var rng = random.new(seed), town = Town {}
+  town.add_main("main", "J0", "J1")
   for end in 2..segment_count + 2 {
-    streets_csv.add("S{end},J{rng.below(end)},J{end},{1 + rng.below(longest)},earth,open\n")
+    town.add_street("S{end}", "J{rng.below(end)}", "J{end}", 1 + rng.below(longest))
   }
 
-  var applicants_csv = "applicant,junction\n"
   for id in 0..house_count {
-    applicants_csv.add("H{id},J{rng.below(segment_count + 3)}\n")
+    town.add_applicant("H{id}", "J{rng.below(segment_count + 3)}")
   }
 
-  input.read_survey(streets_csv, applicants_csv)
+  town.survey()
 }
 
 // The same town, with the applicants at these positions promised.

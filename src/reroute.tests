@@ -1,8 +1,8 @@
 import random
 import ./design { Design }
 import ./helpers { houses_with_gas, ids, names, random_grid, random_town, sketch }
-import ./input
 import ./survey { Segment, Survey }
+import ./town { Town }
 
 fn improved(streets: Str, houses: Str, dug: Str) -> Text {
   survey = sketch(streets, houses)
@@ -52,97 +52,82 @@ test "no more than four branches are removed together" {
   expect improved("{direct}, {shared}", "ABCDE", "NA NB NC ND NE") == "NA NB NC ND NE"
 }
 
-// Each pair of houses has a fork, and a trunk could run through the forks to the main. Only the
-// last pair gains at first, and the trunk then comes near the one before it, which has had its
-// turn.
-test "a saving that opens up another is followed to the end, however many passes that takes" {
-  var streets = "segment,from,to,length_m,surface,status\nmain,M,F40,1,earth,main\n"
-  var applicants = "applicant,junction\n"
-  for pair in 0..40 {
-    streets.add("trunk {pair},F{pair},F{pair + 1},7,earth,open\n")
+// Each pair of houses has a fork, and a trunk could run through the forks to the main. At first
+// the houses share no trench, and only the last pair gains by the trunk. That brings it near the
+// pair before, and so on.
+fn pairs_along_trunk(pair_count: Size) -> Town {
+  var town = Town {}
+  town.add_main("main", "M", "F{pair_count}")
+  for pair in 0..pair_count {
+    town.add_street("trunk {pair}", "F{pair}", "F{pair + 1}", 7)
     for house in ["A{pair}", "B{pair}"] {
-      streets.add("direct {house},M,{house},10,earth,open\n")
-      streets.add("arm {house},F{pair},{house},6,earth,open\n")
-      applicants.add("{house},{house}\n")
+      town.add_street("direct {house}", "M", house, 10)
+      town.add_street("arm {house}", "F{pair}", house, 6)
+      town.add_house(house)
     }
   }
 
-  design = Design.of(input.read_survey(streets, applicants))
+  town
+}
+
+test "a saving that opens up another is followed to the end of the chain" {
+  design = Design.of(pairs_along_trunk(40).survey())
   expect design.old_plan.cost == 40 * (10 + 10) * 450
   expect design.new_plan.cost == 40 * (7 + 6 + 6) * 450
 }
 
-// Lists the rows as they are, from the other end, or shuffled.
-fn in_any_order(take rows: List<Text>, houses: [Text], edit rng: random.Rng) -> Survey {
+// Lists the streets as they are, from the other end, or shuffled.
+fn in_any_order(take town: Town, edit rng: random.Rng) -> Survey {
   match rng.below(3) {
     0 => {}
-    1 => rows.reverse()
-    else => rng.shuffle(edit rows)
+    1 => town.street_rows.reverse()
+    else => rng.shuffle(edit town.street_rows)
   }
 
-  input.read_survey(
-    "segment,from,to,length_m,surface,status\n" + rows.join("\n"),
-    "applicant,junction\n" + houses.map(house => "{house},{house}").join("\n"),
-  )
+  town.survey()
 }
 
 // Each plot is cheaper to reach by a back lane than by the road, but only once the lane's trench
-// has come as far as the next plot. That may start from either end.
-fn road_with_back_lane(plot_count: Size, edit rng: random.Rng) -> Survey {
-  (court_size, is_split) = (rng.below(5), rng.below(2) == 0)
-  var rows: List<Text> = ["main,H0,B0,14,earth,main"], houses = List<Text>()
+// has come as far as the next plot. That may start from either end. A plot has one house on the
+// road, or a few that are each up a short drive.
+fn road_with_back_lane(plot_count: Size, edit rng: random.Rng) -> Town {
+  (drive_count, is_split) = (rng.below(5), rng.below(2) == 0)
+  var town = Town {}
+  town.add_street("main", "H0", "B0", 14, status: :main)
   for plot in 1..=plot_count {
     if is_split {
-      rows.push("near {plot},H{plot - 1},K{plot},5,paver,open")
-      rows.push("far {plot},K{plot},H{plot},5,paver,open")
+      town.add_street("near {plot}", "H{plot - 1}", "K{plot}", 5, "paver")
+      town.add_street("far {plot}", "K{plot}", "H{plot}", 5, "paver")
     } else {
-      rows.push("road {plot},H{plot - 1},H{plot},10,paver,open")
+      town.add_street("road {plot}", "H{plot - 1}", "H{plot}", 10, "paver")
     }
 
-    rows.push("lane {plot},B{plot - 1},B{plot},{if plot == 1 { 12 } else { 10 }},gravel,open")
-    rows.push("side {plot},B{plot},H{plot},14,earth,open")
-    if court_size == 0 { houses.push("H{plot}") }
-    for house in 0..court_size {
-      rows.push("drive {plot} {house},H{plot},E{plot} {house},3,earth,open")
-      houses.push("E{plot} {house}")
+    lane_metres = if plot == 1 { 12 } else { 10 }
+    town.add_street("lane {plot}", "B{plot - 1}", "B{plot}", lane_metres, "gravel")
+    town.add_street("side {plot}", "B{plot}", "H{plot}", 14)
+    if drive_count == 0 { town.add_house("H{plot}") }
+    for drive in 0..drive_count {
+      town.add_street("drive {plot} {drive}", "H{plot}", "E{plot} {drive}", 3)
+      town.add_house("E{plot} {drive}")
     }
   }
 
   if rng.below(2) == 0 {
-    rows.push("far main,X,Y,1,earth,main")
-    rows.push("far tap,Y,B{plot_count},40,earth,open")
-    houses.push("B{plot_count}")
+    town.add_main("far main", "X", "Y")
+    town.add_street("far tap", "Y", "B{plot_count}", 40)
+    town.add_house("B{plot_count}")
   } else {
-    houses.push("B1")
+    town.add_house("B1")
   }
 
-  in_any_order(rows, houses, edit rng)
-}
-
-// Here the houses that gain in turn share no trench to begin with.
-fn pairs_along_trunk(pair_count: Size, edit rng: random.Rng) -> Survey {
-  var rows: List<Text> = ["main,M,F{pair_count},1,earth,main"], houses = List<Text>()
-  for pair in 0..pair_count {
-    rows.push("trunk {pair},F{pair},F{pair + 1},7,earth,open")
-    for house in ["A{pair}", "B{pair}"] {
-      rows.push("direct {house},M,{house},10,earth,open")
-      rows.push("arm {house},F{pair},{house},6,earth,open")
-      houses.push(house)
-    }
-  }
-
-  in_any_order(rows, houses, edit rng)
+  town
 }
 
 // Every pass tries every branch, so a pass for each saving would take minutes in a large town.
 test "a chain of savings takes a pass or two, however its rows are listed" (seed: u64) {
   var rng = random.new(seed)
-  survey = if rng.below(4) == 0 {
-    pairs_along_trunk(30, edit rng)
-  } else {
-    road_with_back_lane(30, edit rng)
-  }
-
+  town = if rng.below(4) == 0 { pairs_along_trunk(30) } else { road_with_back_lane(30, edit rng) }
+  survey = in_any_order(town, edit rng)
   old_plan = Design.of(survey).old_plan
   var layout = Layout.of(survey, old_plan.trenches), pass_count = 0
   for size in [1, group_size] {
@@ -259,21 +244,22 @@ test "no branch of a finished plan has a cheaper connection" (seed: u64) {
 
 // Lanes of houses that leave the main at one junction, with empty back streets that may join them.
 fn lanes_from_one_tap(edit rng: random.Rng) -> Survey {
-  var rows: List<Text> = ["main,M,N,1,earth,main", "back,N,H,{3 + rng.below(5)},earth,open"]
-  var houses = List<Text>()
+  var town = Town {}
+  town.add_main("main", "M", "N")
+  town.add_street("back", "N", "H", 3 + rng.below(5))
   for lane in ["A", "B", "C"][..if rng.below(4) == 0 { 3 } else { 2 }] {
-    rows.push("{lane},N,{lane}0,{9 + rng.below(3)},earth,open")
-    rows.push("{lane} back,H,{lane},{3 + rng.below(2)},earth,open")
-    rows.push("{lane} link,{lane},{lane}0,{3 + rng.below(2)},earth,open")
+    town.add_street(lane, "N", "{lane}0", 9 + rng.below(3))
+    town.add_street("{lane} back", "H", lane, 3 + rng.below(2))
+    town.add_street("{lane} link", lane, "{lane}0", 3 + rng.below(2))
     for at in 0..3 + rng.below(3) {
-      houses.push("{lane}{at}")
+      town.add_house("{lane}{at}")
       if at > 0 {
-        rows.push("{lane}{at},{lane}{at - 1},{lane}{at},1,earth,open")
+        town.add_street("{lane}{at}", "{lane}{at - 1}", "{lane}{at}", 1)
       }
     }
   }
 
-  in_any_order(rows, houses, edit rng)
+  in_any_order(town, edit rng)
 }
 
 // Tries every set of the spare segments that costs less than the budget, in paise.
