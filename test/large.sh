@@ -2,24 +2,23 @@
 # Plans a large neighborhood, and checks the printed report against the input files, without any of
 # the program's own code. Set SIDE and HOUSES to try another size.
 set -eu
+. "$(dirname "$0")/town.sh"
 
 # A square grid of streets, with the main along a third of one edge.
-awk -v side="${SIDE:-70}" -v houses="${HOUSES:-1500}" '
+write_town '
   function below(n) { seed = seed * 16807 % 2147483647; return seed % n }
-  function street(x, y, to_x, to_y,   status) {
+  function block(x, y, to_x, to_y,   status, metres) {
     if (to_x == side || to_y == side) return
     status = to_y == 0 && x < side / 3 ? "main" : below(6) == 0 ? "forbidden" : "open"
-    printf "S%d,J%d_%d,J%d_%d,%d.%02d,%s,%s\n", ++count, x, y, to_x, to_y,
-      20 + below(70), below(100), surfaces[1 + below(5)], status > "streets.csv"
+    metres = sprintf("%d.%02d", 20 + below(70), below(100))
+    street("S" (++count), "J" x "_" y, "J" to_x "_" to_y, metres, surfaces[1 + below(5)], status)
   }
   BEGIN {
     seed = 2027
     split("earth gravel paver bitumen concrete", surfaces)
-    print "segment,from,to,length_m,surface,status" > "streets.csv"
-    for (y = 0; y < side; y++) for (x = 0; x < side; x++) { street(x, y, x + 1, y); street(x, y, x, y + 1) }
-    print "applicant,junction" > "applicants.csv"
-    for (i = 1; i <= houses; i++) print "H" i ",J" below(side) "_" below(side) > "applicants.csv"
-  }'
+    for (y = 0; y < side; y++) for (x = 0; x < side; x++) { block(x, y, x + 1, y); block(x, y, x, y + 1) }
+    for (i = 1; i <= houses; i++) applicant("H" i, "J" below(side) "_" below(side))
+  }' -v side="${SIDE:-70}" -v houses="${HOUSES:-1500}"
 
 "$PROGRAM" streets.csv applicants.csv > plan.txt
 tr -d , < plan.txt | sed 's/ (main)//' > plain.txt

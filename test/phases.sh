@@ -2,17 +2,16 @@
 # Splits a colony of 5,000 segments and 2,000 applicants into five phases. Every segment is equally
 # long, so nearly all choices tie, and the right answer can be worked out without a search.
 set -eu
+. "$(dirname "$0")/town.sh"
 
 # A road of 1,000 segments has the main, with two lanes of two segments at each of its junctions.
 # Each lane has a house at its end, and they apply in a scattered order.
-awk 'BEGIN {
-  print "segment,from,to,length_m,surface,status" > "streets.csv"
-  print "applicant,junction" > "applicants.csv"
-  for (i = 0; i < 1000; i++) print "Road" i ",R" i ",R" i + 1 ",10,earth,main" > "streets.csv"
+write_town 'BEGIN {
+  for (i = 0; i < 1000; i++) street("Road" i, "R" i, "R" i + 1, 10, "earth", "main")
   for (i = 0; i < 2000; i++) {
-    print "Near" i ",R" int(i / 2) ",M" i ",10,earth,open" > "streets.csv"
-    print "Far" i ",M" i ",E" i ",10,earth,open" > "streets.csv"
-    print "H" i ",E" i * 777 % 2000 > "applicants.csv"
+    street("Near" i, "R" int(i / 2), "M" i, 10, "earth", "open")
+    street("Far" i, "M" i, "E" i, 10, "earth", "open")
+    applicant("H" i, "E" i * 777 % 2000)
   }
 }'
 

@@ -1,18 +1,18 @@
 #!/bin/sh
 # Keeps 500 promises among 2,000 applicants, who all share one long trunk.
 set -eu
+. "$(dirname "$0")/town.sh"
 
 # The trunk has 3,000 segments, with a lane to a house at each of its last 2,000 junctions. They
 # apply in a scattered order. The last 500 are promised, and H1999 is at the trunk's far end.
-awk 'BEGIN {
-  print "segment,from,to,length_m,surface,status\nRoad,Depot,T0,10,earth,main" > "streets.csv"
-  print "applicant,junction,promised" > "applicants.csv"
-  for (i = 0; i < 3000; i++) print "Trunk" i ",T" i ",T" i + 1 ",10,earth,open" > "streets.csv"
+write_town 'BEGIN {
+  street("Road", "Depot", "T0", 10, "earth", "main")
+  for (i = 0; i < 3000; i++) street("Trunk" i, "T" i, "T" i + 1, 10, "earth", "open")
   for (i = 0; i < 2000; i++) {
-    print "Lane" i ",T" 1001 + i ",E" i ",10,earth,open" > "streets.csv"
-    print "H" i ",E" (i * 777 + 776) % 2000 "," (i < 1500 ? "" : "yes") > "applicants.csv"
+    street("Lane" i, "T" 1001 + i, "E" i, 10, "earth", "open")
+    applicant("H" i, "E" (i * 777 + 776) % 2000, i < 1500 ? "" : "yes")
   }
-}'
+}' -v has_promises=1
 
 # A segment costs 4,500, so the promises need 1,57,50,000.
 code=0

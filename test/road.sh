@@ -2,27 +2,34 @@
 # Plans a long road whose houses each have a side path to a lane behind. The old module follows the
 # road, and it only pays to move a house to the lane once the one before it has moved.
 set -eu
+. "$(dirname "$0")/town.sh"
 
 # Writes the files for this many houses, with the rows in this order.
 write_road() {
-  awk -v houses="$1" -v order="$2" 'BEGIN {
-    for (n = 1; n <= houses; n++) {
-      i = order == "inward" ? houses + 1 - n : n
-      rows[++count] = "Road" i ",H" (i - 1) ",H" i ",10,paver,open"
-      rows[++count] = "Lane" i ",B" (i - 1) ",B" i "," (i > 1 ? 10 : 12) ",gravel,open"
-      rows[++count] = "Side" i ",B" i ",H" i ",14,earth,open"
+  write_town '
+    # Each house has three streets, so those of house i are numbered from 3 * i.
+    function numbered_street(number,   i) {
+      i = int(number / 3)
+      if (number % 3 == 0) street("Road" i, "H" (i - 1), "H" i, 10, "paver", "open")
+      if (number % 3 == 1) street("Lane" i, "B" (i - 1), "B" i, i > 1 ? 10 : 12, "gravel", "open")
+      if (number % 3 == 2) street("Side" i, "B" i, "H" i, 14, "earth", "open")
     }
+    BEGIN {
+      for (n = 1; n <= houses; n++) {
+        applicant("A" n, "H" n)
+        i = order == "inward" ? houses + 1 - n : n
+        for (kind = 0; kind < 3; kind++) numbers[++count] = 3 * i + kind
+      }
 
-    seed = 2027
-    print "segment,from,to,length_m,surface,status\nM,H0,B0,14,earth,main"
-    for (n = 1; n <= count; n++) {
-      seed = seed * 16807 % 2147483647
-      at = order == "shuffled" ? n + seed % (count + 1 - n) : n
-      print rows[at]
-      rows[at] = rows[n]
-    }
-  }' > streets.csv
-  (echo applicant,junction; seq "$1" | sed 's/.*/A&,H&/') > applicants.csv
+      seed = 2027
+      street("M", "H0", "B0", 14, "earth", "main")
+      for (n = 1; n <= count; n++) {
+        seed = seed * 16807 % 2147483647
+        at = order == "shuffled" ? n + seed % (count + 1 - n) : n
+        numbered_street(numbers[at])
+        numbers[at] = numbers[n]
+      }
+    }' -v houses="$1" -v order="$2"
 }
 
 # The seconds are three times what README.md allows, to leave room for a slow or busy machine.
