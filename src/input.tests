@@ -2,14 +2,13 @@ import csv
 import random
 import unicode
 import ./old_module { Metres }
+import ./town { applicants_header, promises_header, streets_header }
 
-const header = "segment,from,to,length_m,surface,status\n"
-const streets = header + "S1,M,N,50,bitumen,main\nS2,N,A,12.5,earth,open\n"
-const nobody = "applicant,junction\n"
-const promises = "applicant,junction,promised\n"
+const streets = streets_header + "S1,M,N,50,bitumen,main\nS2,N,A,12.5,earth,open\n"
+const no_applicants = applicants_header
 
 test "segments are priced, and junctions are numbered" {
-  survey = read_survey(streets, nobody + "Asha,A\nRavi,Z\n")
+  survey = read_survey(streets, applicants_header + "Asha,A\nRavi,Z\n")
   expect survey.junctions == ["M", "N", "A", "Z"]
   expect survey.on_main == [true, true, false, false]
   expect survey.segments[1] == Segment {
@@ -36,7 +35,7 @@ test "a spreadsheet's export is read" {
 
 test "a space before a quoted cell, or a no-break space after a length, is dropped" {
   row = each("S3, A, \"Lane 1, east\", 2, earth, open", "S3,A,\"Lane 1, east\",2\u{a0},earth,open")
-  expect read_survey(streets + row, nobody).junctions == ["M", "N", "A", "Lane 1, east"]
+  expect read_survey(streets + row, no_applicants).junctions == ["M", "N", "A", "Lane 1, east"]
 }
 
 test "two phone columns don't stop the applicants being read" {
@@ -49,7 +48,7 @@ fn refusal(streets_csv: Str, applicants_csv: Str) -> Text {
   "accepted"
 }
 
-fn row_refusal(row: Str) -> Text { refusal(streets + row, nobody) }
+fn row_refusal(row: Str) -> Text { refusal(streets + row, no_applicants) }
 
 test "a bad segment is refused, with its line" {
   expect row_refusal("S2,A,B,1,earth,open") == "streets: segment S2 is listed twice, on line 4"
@@ -77,7 +76,7 @@ test "a segment that's never dug still needs a length and a known surface" {
 }
 
 test "names are case-sensitive" {
-  survey = read_survey(streets + "s2,N,A,1,earth,open", nobody + "Asha,A\nasha,a")
+  survey = read_survey(streets + "s2,N,A,1,earth,open", applicants_header + "Asha,A\nasha,a")
   expect survey.junctions == ["M", "N", "A", "a"]
   expect survey.applicants.map(applicant => applicant.junction) == [2, 3]
   expect row_refusal("s2,n,a,1,earth,open")
@@ -91,19 +90,22 @@ test "a status is read in any capitals" (capitals: u16) {
       typed.push_char(Char(if ((capitals >> at) & 1) == 1 { letter.upper_ascii() } else { letter }))
     }
 
-    expect read_survey(streets + "S3,A,B,1,earth,{typed}", nobody).segments[2].status == status
+    expect read_survey(streets + "S3,A,B,1,earth,{typed}", no_applicants).segments[2].status
+      == status
   }
 }
 
 test "a stray no-break space or line break doesn't cut a street in two" {
-  survey = read_survey(streets + "S3,{each("A\u{a0}", "\"A\n\"")},B,1,earth,open", nobody)
+  survey = read_survey(streets + "S3,{each("A\u{a0}", "\"A\n\"")},B,1,earth,open", no_applicants)
   expect survey.junctions == ["M", "N", "A", "B"]
 }
 
 // Keyboards differ on whether the ज़ in बाज़ार is one character or two.
 test "an applicant's junction is found, whichever keyboard typed it" {
-  survey =
-    read_survey(streets + "S3,A,बा\u{95b}ार,1,earth,open", nobody + "Asha,बा\u{91c}\u{93c}ार")
+  survey = read_survey(
+    streets + "S3,A,बा\u{95b}ार,1,earth,open",
+    applicants_header + "Asha,बा\u{91c}\u{93c}ार",
+  )
   expect survey.applicants[0].junction == survey.segments[2].to
 }
 
@@ -158,18 +160,19 @@ test "two names are one just when they read the same, wherever they're used" (se
   for first in places {
     for second in [first, places[rng.below(places.size)]] {
       (a, b) = (retyped(first, edit rng), retyped(second, edit rng))
-      one_street = header + "S1,{a},{b},1,earth,main"
+      one_street = streets_header + "S1,{a},{b},1,earth,main"
       if first != second and first.equals_no_case_ascii(second) {
-        expect refusal(one_street, nobody).ends_with("differ only in their capitals, on line 2")
+        expect refusal(one_street, no_applicants)
+          .ends_with("differ only in their capitals, on line 2")
       } else {
-        survey = read_survey(one_street, nobody + "Asha,{b}")
+        survey = read_survey(one_street, applicants_header + "Asha,{b}")
         street = survey.segments[0]
         expect (street.from == street.to) == (first == second)
         expect survey.applicants[0].junction == street.to
       }
 
       as_segments = row_refusal("{a},A,B,1,earth,open\n{b},B,C,1,earth,open")
-      as_applicants = refusal(streets, nobody + "{a},A\n{b},A")
+      as_applicants = refusal(streets, applicants_header + "{a},A\n{b},A")
       for answer in [as_segments, as_applicants] {
         expect if first == second { answer.contains("listed twice") } else { answer == "accepted" }
       }
@@ -204,7 +207,7 @@ fn first_clash(ends: [(Size, Size)]) -> (Int, Text, Text)? {
 test "the streets are refused just when two junctions differ only in capitals" (seed: u64) {
   var rng = random.new(seed)
   for segment_count in 1..=5 {
-    var ends = List<(Size, Size)>(), text: Text = header
+    var ends = List<(Size, Size)>(), text: Text = streets_header
     for id in 0..segment_count {
       text.add("S{id},")
       for _ in 0..2 {
@@ -218,7 +221,7 @@ test "the streets are refused just when two junctions differ only in capitals" (
     }
 
     // An applicant's junction may be spelled in any way.
-    answer = refusal(text, nobody + "Rao,Well\nDas,well\nShah,12a")
+    answer = refusal(text, applicants_header + "Rao,Well\nDas,well\nShah,12a")
     expected = match first_clash(ends) {
       some((line, first, second)) =>
         "streets: junctions {first} and {second} differ only in their capitals, on line {line}"
@@ -233,8 +236,10 @@ test "the streets are refused just when two junctions differ only in capitals" (
 test "a name is kept as it was first written, without the spaces around it" {
   name = "सुर्\u{200d}या बा\u{95b}ार"
   cell = "\"\u{a0}{name}\n\""
-  survey =
-    read_survey(header + "{cell},{cell},{unicode.nfd(name)},1,earth,main", nobody + "{cell},{name}")
+  survey = read_survey(
+    streets_header + "{cell},{cell},{unicode.nfd(name)},1,earth,main",
+    applicants_header + "{cell},{name}",
+  )
   expect survey.junctions == [name]
   expect survey.segments[0].name == name and survey.applicants[0].name == name
 }
@@ -260,7 +265,7 @@ test "each row becomes the segment or the applicant that it describes" (
   })
 
   people = List.filled_by(homes.size, at => "H{at},{homes[at].name}")
-  survey = read_survey(streets + lines.join("\n"), nobody + people.join("\n"))
+  survey = read_survey(streets + lines.join("\n"), applicants_header + people.join("\n"))
   name = survey.junctions
   expect survey.segments[2..].map(segment => {
     "{segment.name},{name[segment.from]},{name[segment.to]},{segment.length},{segment.surface},{segment.status.name}"
@@ -279,12 +284,12 @@ test "prices that don't fit in 64 bits are refused, alone or together" {
 }
 
 test "the streets need a main" {
-  expect refusal(header + "S1,M,N,5,earth,open", nobody)
+  expect refusal(streets_header + "S1,M,N,5,earth,open", no_applicants)
     == "streets: no segment has the status main"
 }
 
 test "a file without its columns is refused, even if it has no rows" {
-  expect refusal(nobody, streets) == "streets: no column is named segment, on line 1"
+  expect refusal(applicants_header, streets) == "streets: no column is named segment, on line 1"
   expect refusal(streets, each("", "Asha,A"))
     == "applicants: no column is named applicant, on line 1"
 }
@@ -324,7 +329,8 @@ fn with_other_columns(text: Str, edit rng: random.Rng) -> Text {
 
 test "other columns change nothing, whatever they're called and wherever they are" (seed: u64) {
   var rng = random.new(seed)
-  applicants = each(nobody + "Asha,A\nRavi,Z\n", promises + "Asha,A,yes\nRavi,Z,\n")
+  applicants =
+    each(applicants_header + "Asha,A\nRavi,Z\n", promises_header + "Asha,A,yes\nRavi,Z,\n")
   expect read_survey(
     with_other_columns(streets, edit rng),
     with_other_columns(applicants, edit rng),
@@ -357,7 +363,10 @@ fn any_spaces(edit rng: random.Rng) -> Text {
 
 test "spaces around any cell change nothing" (seed: u64) {
   var rng = random.new(seed)
-  applicants = each(nobody + "\"Rao, K\",A\nRavi,Z\n", promises + "Rao,A,yes\nDas,A,no\nRavi,Z,\n")
+  applicants = each(
+    applicants_header + "\"Rao, K\",A\nRavi,Z\n",
+    promises_header + "Rao,A,yes\nDas,A,no\nRavi,Z,\n",
+  )
   expect read_survey(padded(streets, edit rng), padded(applicants, edit rng))
     == read_survey(streets, applicants)
 }
@@ -366,7 +375,7 @@ const ditto = "a ditto mark (\") has to be written out in full"
 
 // If the first mark opened a quoted cell, the second would close it, and Khan would be lost.
 test "ditto marks after a space are refused" {
-  expect refusal(streets, nobody + "Asha, A\nRavi, \"\nKhan, \"\n")
+  expect refusal(streets, applicants_header + "Asha, A\nRavi, \"\nKhan, \"\n")
     == "applicants: {ditto}, on line 3"
 }
 
@@ -383,31 +392,43 @@ test "a quote in the middle of a cell isn't a ditto mark, and doesn't hide one" 
 }
 
 const more_streets = streets + "S3,A,B,1,earth,open\nS4,B,C,1,earth,open\nS5,C,M,1,earth,open\n"
-const five_applicants = nobody + "Rao,A\nShah,B\nIyer,C\nDas,C\nKhan,Z\n"
+const five_applicants = applicants_header + "Rao,A\nShah,B\nIyer,C\nDas,C\nKhan,Z\n"
+
+// The rows of a good file, for a test to put a ditto in.
+fn rows_to_spoil(file: File, edit rng: random.Rng) -> List<List<Text>> {
+  rows_with_other_columns(if file is :streets { more_streets } else { five_applicants }, edit rng)
+}
+
+// The answer when this is one of the files, and the other is good.
+fn refusal_of(file: File, text: Str) -> Text {
+  if file is :streets { refusal(text, no_applicants) } else { refusal(streets, text) }
+}
+
+// The line that a cell starts on, since those before it may have line breaks.
+fn line_of_cell(rows: [List<Text>], row: Size, column: Size) -> Int {
+  1
+    + rows[..row].sum(above => 1 + above.join(",").count("\n"))
+    + rows[row][..column].sum(cell => cell.count("\n"))
+}
 
 test "a file is refused at its first ditto mark, in any row and any column" (seed: u64) {
   var rng = random.new(seed)
   for file in File.all {
-    var rows = rows_with_other_columns(
-      if file is :streets { more_streets } else { five_applicants },
-      edit rng,
-    )
+    var rows = rows_to_spoil(file, edit rng), first_at = 0
     ending = if rng.below(2) == 0 { "\n" } else { "\r\n" }
     first = rng.below(rows.size)
-    var line = 0
     for number, edit row in rows {
       if number < first or (number > first and rng.below(2) == 0) { continue }
       at = rng.below(row.size)
       row[at] = "{any_spaces(edit rng)}\"{any_spaces(edit rng)}"
       for edit later in row[at + 1..] { later = later.replace("\"", "\"\"") }  // None closes it.
-      if number == first { line = 1 + row[..at].sum(cell => cell.count("\n")) }
+      if number == first { first_at = at }
     }
 
-    line += rows[..first].sum(row => 1 + row.join(",").count("\n"))
     (start, end) = (["", "\u{feff}"][rng.below(2)], ["", ending][rng.below(2)])
     text = start + rows.map(row => row.join(",")).join(ending) + end
-    answer = if file is :streets { refusal(text, nobody) } else { refusal(streets, text) }
-    expect answer == "{file.name}: {ditto}, on line {line}"
+    line = line_of_cell(rows, first, first_at)
+    expect refusal_of(file, text) == "{file.name}: {ditto}, on line {line}"
   }
 }
 
@@ -458,18 +479,12 @@ test "a ditto, however it's saved, is refused wherever a name belongs" (seed: u6
   var rng = random.new(seed)
   for column in ["segment", "from", "to", "applicant", "junction"] {
     file = if column is "applicant" | "junction" { File.applicants } else { :streets }
-    var rows = rows_with_other_columns(
-      if file is :streets { more_streets } else { five_applicants },
-      edit rng,
-    )
+    var rows = rows_to_spoil(file, edit rng)
     (number, at) = (1 + rng.below(5), rows[0].find(column) else panic("it has that column"))
     rows[number][at] = saved(any_ditto(edit rng), edit rng)
-    line = 1
-      + rows[..number].sum(row => 1 + row.join(",").count("\n"))
-      + rows[number][..at].sum(cell => cell.count("\n"))
 
-    text = rows.map(row => row.join(",")).join("\n")
-    answer = if file is :streets { refusal(text, nobody) } else { refusal(streets, text) }
+    answer = refusal_of(file, rows.map(row => row.join(",")).join("\n"))
+    line = line_of_cell(rows, number, at)
     expect answer.starts_with("{file.name}: a ditto mark (")
     expect answer.ends_with(") has to be written out in full, on line {line}")
   }
@@ -481,9 +496,9 @@ test "a saved ditto is harmless in an ignored column, even one that the other fi
   var rng = random.new(seed)
   cell = saved(any_ditto(edit rng), edit rng)
   expect read_survey(
-    "junction,applicant,{header}{cell},{cell},S1,M,N,1,earth,main",
-    "segment,from,to,{nobody}{cell},{cell},{cell},Asha,N",
-  ) == read_survey(header + "S1,M,N,1,earth,main", nobody + "Asha,N")
+    "junction,applicant,{streets_header}{cell},{cell},S1,M,N,1,earth,main",
+    "segment,from,to,{applicants_header}{cell},{cell},{cell},Asha,N",
+  ) == read_survey(streets_header + "S1,M,N,1,earth,main", applicants_header + "Asha,N")
 }
 
 test "a ditto with anything else to see is a name" (seed: u64) {
@@ -491,7 +506,10 @@ test "a ditto with anything else to see is a name" (seed: u64) {
   (mark, more) = (any_ditto(edit rng), ["2", "D", "-", ".", "-do-", "ब"][rng.below(6)])
   for name in [mark + more, more + mark, "do", "-do", "same", "\u{3003}-do-"] {
     cell = saved(name, edit rng)
-    survey = read_survey(header + "{cell},{cell},{cell},1,earth,main", nobody + "{cell},{cell}")
+    survey = read_survey(
+      streets_header + "{cell},{cell},{cell},1,earth,main",
+      applicants_header + "{cell},{cell}",
+    )
     names = survey.junctions + [survey.segments[0].name, survey.applicants[0].name]
     expect names.map(read => key_of(read)) == List.filled(3, key_of(name))
   }
@@ -538,10 +556,10 @@ test "empty rows change nothing, wherever they are" (seed: u64) {
 test "line numbers count empty rows" (seed: u64) {
   var rng = random.new(seed)
   above = empty_rows(edit rng)
-  expect refusal(above + nobody, nobody)
+  expect refusal(above + applicants_header, no_applicants)
     == "streets: no column is named segment, on line {above.count("\n") + 1}"
 
-  start = above + nobody + "Asha,A\n" + empty_rows(edit rng)
+  start = above + applicants_header + "Asha,A\n" + empty_rows(edit rng)
   line = start.count("\n") + 1
   expect refusal(streets, start + "Asha,N")
     == "applicants: applicant Asha is listed twice, on line {line}"
@@ -560,7 +578,7 @@ test "a row with anything in any cell isn't skipped" {
 
 test "a line of commas inside a quoted cell isn't an empty row" {
   name = "Rao\n, ,\n \nK"
-  expect read_survey(streets, nobody + "\"{name}\",A").applicants[0].name == name
+  expect read_survey(streets, applicants_header + "\"{name}\",A").applicants[0].name == name
 }
 
 test "a column that's used can't be there twice" {
@@ -574,7 +592,7 @@ test "a mistake is reported on its own line, below a heading that takes two" {
 }
 
 test "nobody applies twice" {
-  expect refusal(streets, nobody + "Asha,A\nAsha,N")
+  expect refusal(streets, applicants_header + "Asha,A\nAsha,N")
     == "applicants: applicant Asha is listed twice, on line 3"
 }
 
@@ -583,18 +601,19 @@ fn promised_in(applicants_csv: Str) -> List<Bool> {
 }
 
 test "a promise is yes, no or empty, in any capitals" {
-  expect promised_in(promises + "Asha,A,{each("yes", "YES", "yEs")}\nRavi,A,") == [true, false]
-  expect promised_in(promises + "Asha,A,{each("no", "NO", "nO", " ", "\"\"")}") == [false]
+  expect promised_in(promises_header + "Asha,A,{each("yes", "YES", "yEs")}\nRavi,A,")
+    == [true, false]
+  expect promised_in(promises_header + "Asha,A,{each("no", "NO", "nO", " ", "\"\"")}") == [false]
 }
 
 test "without the column, nobody is promised" {
-  expect promised_in(nobody + "Asha,A") == [false]
+  expect promised_in(applicants_header + "Asha,A") == [false]
   expect promised_in("applicant,junction,{each("priority", "promsied")}\nAsha,A,yes") == [false]
 }
 
 test "any other promise is refused, with its line" {
   cell = each("y", "true", "1", "0", "-", "yes.", "y es", "by March", "\"yes,\nMarch\"")
-  expect refusal(streets, promises + "Asha,A,yes\n,,\nRavi,{each("A", "M", "Z")},{cell}")
+  expect refusal(streets, promises_header + "Asha,A,yes\n,,\nRavi,{each("A", "M", "Z")},{cell}")
     == "applicants: promised: must be yes, no or empty, on line 4"
 }
 
@@ -636,7 +655,7 @@ test "invisible characters in the headings change nothing" (seed: u64) {
   var rng = random.new(seed)
   (clean_streets, pasted_streets) =
     clean_and_pasted(streets + "S\u{200d}3,A,B,1,earth,open", edit rng)
-  (clean, pasted) = clean_and_pasted(promises + "As\u{200d}ha,A,yes\nRavi,B,", edit rng)
+  (clean, pasted) = clean_and_pasted(promises_header + "As\u{200d}ha,A,yes\nRavi,B,", edit rng)
   survey = read_survey(pasted_streets, pasted)
   expect survey == read_survey(clean_streets, clean)
   expect survey.segments[2].name == "S\u{200d}3"
@@ -645,7 +664,7 @@ test "invisible characters in the headings change nothing" (seed: u64) {
 
 test "invisible characters in the headings don't change a refusal" (seed: u64) {
   var rng = random.new(seed)
-  for headings in ["applicant", "applicant,junction,Promised?", "promised,{promises}"] {
+  for headings in ["applicant", "applicant,junction,Promised?", "promised,{promises_header}"] {
     (clean, pasted) = clean_and_pasted(headings, edit rng)
     expect refusal(streets, clean) != "accepted"
     expect refusal(streets, pasted) == refusal(streets, clean)
@@ -668,19 +687,21 @@ test "a heading with promis in it is refused, unless promised is there too" (see
   expect refusal(streets, alone)
     .starts_with("applicants: no column is named promised, but one is named {heading}, on line ")
 
-  (_, beside) = clean_and_pasted("{heading},{promises}yes,Asha,A,\nsoon,Ravi,A,yes", edit rng)
+  (_, beside) =
+    clean_and_pasted("{heading},{promises_header}yes,Asha,A,\nsoon,Ravi,A,yes", edit rng)
   expect promised_in(beside) == [false, true]
-  expect refusal("{heading},{header}yes,S1,M,N,50,bitumen,main", nobody) == "accepted"
+  expect refusal("{heading},{streets_header}yes,S1,M,N,50,bitumen,main", no_applicants)
+    == "accepted"
 }
 
 test "among the streets, promised is just another column" {
-  with_notes = "promised,promised,{header}by March,,S1,M,N,50,bitumen,main"
-  expect refusal(with_notes, nobody) == "accepted"
+  with_notes = "promised,promised,{streets_header}by March,,S1,M,N,50,bitumen,main"
+  expect refusal(with_notes, no_applicants) == "accepted"
 }
 
 test "a damaged file is read or refused, and never panics" (position: u16, new_byte: u8?) {
   var damaged = copy streets.bytes
   at = Int(position) % damaged.size
   if new_byte is some(byte) { damaged[at] = byte } else { damaged.truncate(at) }
-  _ = refusal(damaged.utf8_lossy(), nobody + "Asha,A")
+  _ = refusal(damaged.utf8_lossy(), applicants_header + "Asha,A")
 }
