@@ -699,6 +699,24 @@ test "among the streets, promised is just another column" {
   expect refusal(with_notes, no_applicants) == "accepted"
 }
 
+// Each case mends the mistake that the one before it reports.
+test "of several mistakes, the kind that's looked for first is reported, wherever it is" {
+  (twice, more) = ("applicant,junction,junction", "applicant,junction,junction,promise")
+  (blank, saved, stray, bare) = ("\n,A,A", "\nRao,-do-,A", "\nShah,2\"x,A", "\nIyer,\",A")
+  (text, problem) = each(
+    ("applicant,2\"x{blank}{saved}{stray}{bare}", "{ditto}, on line 5"),
+    ("applicant,2\"x{blank}{saved}{stray}", "an unquoted cell contains a quote, on line 1"),
+    ("applicant,promise{blank}{saved}{stray}", "no column is named junction, on line 1"),
+    ("{more}{blank}{saved}{stray}", "no column is named promised, but one is named promise"),
+    ("{twice}{blank}{saved}{stray}", "an unquoted cell contains a quote, on line 4"),
+    ("{twice}{blank}{saved}", "a ditto mark (-do-) has to be written out in full, on line 3"),
+    ("{twice}{blank}", "two columns have the same name, on line 1"),
+    ("applicant,junction,note{blank}", "applicant: can't be blank, on line 2"),
+  )
+
+  expect refusal(streets, text).starts_with("applicants: {problem}")
+}
+
 test "a damaged file is read or refused, and never panics" (position: u16, new_byte: u8?) {
   var damaged = copy streets.bytes
   at = Int(position) % damaged.size
