@@ -1,11 +1,12 @@
 import csv
 import random
 import unicode
+import ./input/samples {
+  any_char_with, any_spaces, ditto, empty_rows, five_applicants, more_streets, no_applicants,
+  refusal, retyped, row_refusal, rows_with_other_columns, streets,
+}
 import ./old_module { Metres }
 import ./town { applicants_header, promises_header, streets_header }
-
-const streets = streets_header + "S1,M,N,50,bitumen,main\nS2,N,A,12.5,earth,open\n"
-const no_applicants = applicants_header
 
 test "segments are priced, and junctions are numbered" {
   survey = read_survey(streets, applicants_header + "Asha,A\nRavi,Z\n")
@@ -42,13 +43,6 @@ test "two phone columns don't stop the applicants being read" {
   survey = read_survey(streets, "applicant,Phone,junction,Phone\nAsha,98450,A,98451")
   expect survey.applicants == [Applicant { name: "Asha", junction: 2 }]
 }
-
-fn refusal(streets_csv: Str, applicants_csv: Str) -> Text {
-  _ = read_survey(streets_csv, applicants_csv) catch e { return "{e.file.name}: {e.message}" }
-  "accepted"
-}
-
-fn row_refusal(row: Str) -> Text { refusal(streets + row, no_applicants) }
 
 test "a bad segment is refused, with its line" {
   expect row_refusal("S2,A,B,1,earth,open") == "streets: segment S2 is listed twice, on line 4"
@@ -123,37 +117,6 @@ const places = [
   "க\u{bcb}யில்",
   "ব\u{9cc}বাজার",
 ]
-
-fn any_char_with(property: Str, edit rng: random.Rng) -> Char {
-  ranges = unicode.property_ranges(property) else panic("Unicode has that property")
-  at = 2 * rng.below(ranges.size / 2)
-  (first, last) = (ranges[at], ranges[at + 1])
-  Char.of(u32(first + rng.below(last - first + 1))) else panic("it's a character")
-}
-
-// A cell with the name in other bytes, which a spreadsheet would show as the same words.
-fn retyped(name: Str, edit rng: random.Rng) -> Text {
-  letters = if rng.below(2) == 0 { unicode.nfd(name) } else { unicode.nfc(name) }
-  var cell = ""
-  for char in " {letters} ".chars {
-    if rng.below(8) == 0 {
-      cell.push_char(any_char_with("Default_Ignorable_Code_Point", edit rng))
-    }
-
-    if char != ' ' {
-      cell.push_char(char)
-      continue
-    }
-
-    for _ in 0..=rng.below(2) {
-      space = any_char_with("White_Space", edit rng)
-      would_be_ditto = space == '\n' and unicode.trim(cell) == ""
-      if not would_be_ditto { cell.push_char(space) }
-    }
-  }
-
-  "\"{cell}\""
-}
 
 test "two names are one just when they read the same, wherever they're used" (seed: u64) {
   var rng = random.new(seed)
@@ -294,35 +257,6 @@ test "a file without its columns is refused, even if it has no rows" {
     == "applicants: no column is named applicant, on line 1"
 }
 
-const other_cells = [
-  "",
-  " ",
-  "Phone",
-  " phone",
-  "2",
-  "2 Phone",
-  "\"Ward,\nold\"",
-  "\"2\"\" pipe\"",
-
-  // Each of these has a quote before a comma or a line's end, but no ditto mark.
-  "\"\"",
-  "\",\"",
-  "\" , rear\"",
-  "\"Tank Rd,\nPune,\n\"",
-  "\"\"\",\n\"\"\nPune\"",
-]
-
-// Puts the same columns among each row's, with any headings and any cells.
-fn rows_with_other_columns(text: Str, edit rng: random.Rng) -> List<List<Text>> {
-  var rows = csv.rows(text, ',')
-  for _ in 0..rng.below(6) {
-    at = rng.below(rows[0].size + 1)
-    for edit row in rows { row.insert(at, other_cells[rng.below(other_cells.size)]) }
-  }
-
-  rows
-}
-
 fn with_other_columns(text: Str, edit rng: random.Rng) -> Text {
   rows_with_other_columns(text, edit rng).map(row => row.join(",")).join("\n")
 }
@@ -352,15 +286,6 @@ fn padded(text: Str, edit rng: random.Rng) -> Text {
   if rng.below(2) == 0 { "\u{feff}{spaced}" } else { spaced }
 }
 
-fn any_spaces(edit rng: random.Rng) -> Text {
-  var spaces = ""
-  for _ in 0..rng.below(3) {
-    spaces.push_char(if rng.below(4) == 0 { '\t' } else { any_char_with("Zs", edit rng) })
-  }
-
-  spaces
-}
-
 test "spaces around any cell change nothing" (seed: u64) {
   var rng = random.new(seed)
   applicants = each(
@@ -370,8 +295,6 @@ test "spaces around any cell change nothing" (seed: u64) {
   expect read_survey(padded(streets, edit rng), padded(applicants, edit rng))
     == read_survey(streets, applicants)
 }
-
-const ditto = "a ditto mark (\") has to be written out in full"
 
 // If the first mark opened a quoted cell, the second would close it, and Khan would be lost.
 test "ditto marks after a space are refused" {
@@ -390,9 +313,6 @@ test "a quote in the middle of a cell isn't a ditto mark, and doesn't hide one" 
     .starts_with("applicants: an unquoted cell contains a quote, on line 2")
   expect refusal(streets, with_inches + "Ravi,\",A\n") == "applicants: {ditto}, on line 3"
 }
-
-const more_streets = streets + "S3,A,B,1,earth,open\nS4,B,C,1,earth,open\nS5,C,M,1,earth,open\n"
-const five_applicants = applicants_header + "Rao,A\nShah,B\nIyer,C\nDas,C\nKhan,Z\n"
 
 // The rows of a good file, for a test to put a ditto in.
 fn rows_to_spoil(file: File, edit rng: random.Rng) -> List<List<Text>> {
@@ -518,21 +438,6 @@ test "a ditto with anything else to see is a name" (seed: u64) {
 test "a saved ditto is reported, though the cells before it are dittos that aren't names" {
   expect row_refusal("S3,A,B,1,-do-,open\n-do-,B,C,-do-,-do-,-do-")
     == "streets: a ditto mark (-do-) has to be written out in full, on line 5"
-}
-
-// Up to two rows, each with any number of cells that hold only spaces, in quotes or not.
-fn empty_rows(edit rng: random.Rng) -> Text {
-  var rows = ""
-  for _ in 0..rng.below(3) {
-    cells = List.filled_by(1 + rng.below(9), _ => {
-      quote = if rng.below(4) == 0 { "\"" } else { "" }
-      "{any_spaces(edit rng)}{quote}{any_spaces(edit rng)}{quote}{any_spaces(edit rng)}"
-    })
-
-    rows.add(cells.join(",") + if rng.below(2) == 0 { "\n" } else { "\r\n" })
-  }
-
-  rows
 }
 
 fn with_empty_rows(text: Str, edit rng: random.Rng) -> Text {
