@@ -1,28 +1,14 @@
 // Reads a Survey from two CSV files, and has the old module price its segments.
 import csv
 import unicode
+import ./input/bad_row { BadRow }
+import ./input/junctions { Junctions }
+import ./input/names { Name, NameKey, key_of, visible }
 import ./old_module { Length, OldModule, Price }
-import ./survey { Applicant, Junction, Segment, Status, Survey }
+import ./survey { Applicant, Segment, Status, Survey }
 
 pub type File = streets | applicants
 pub data BadInput { file: File, message: Text }
-
-type Name = Text where key_of(it) != "", "can't be blank"
-
-// What names are compared by. It leaves out what a reader can't see: the kind and number of spaces,
-// invisible characters, and whether a letter and its mark were typed as one character or two.
-type NameKey = distinct Text
-
-fn key_of(name: Str) -> NameKey { NameKey(unicode.nfd(unicode.words(visible(name)).join(" "))) }
-
-fn visible(text: Str) -> Text {
-  var seen = ""
-  for char in text.chars {
-    if not unicode.is_default_ignorable(char) { seen.push_char(char) }
-  }
-
-  seen
-}
 
 data StreetRow {
   segment: Name,
@@ -39,7 +25,7 @@ StreetRow is csv.Csv
 ApplicantRow is csv.Csv
 
 pub fn read_survey(streets_csv: Str, applicants_csv: Str) -> Survey {
-  var junctions = Junctions {}
+  var junctions = Junctions.new()
   segments = read_segments(streets_csv, edit junctions) catch e {
     fail BadInput { file: :streets, message: "{e}" }
   }
@@ -53,39 +39,6 @@ pub fn read_survey(streets_csv: Str, applicants_csv: Str) -> Survey {
   }
 
   Survey.new(junctions.names, segments, applicants)
-}
-
-// Numbers the junctions in the order that they're first named, and keeps that spelling.
-type Junctions {
-  numbers: Map<NameKey, Junction> = Map(),
-  names: List<Text> = [],
-  street_ends: Map<Text, Junction> = Map(),  // By their keys, with A to Z in lower case.
-}
-
-fn Junctions.number(edit self, name: Str) -> Junction {
-  next = @names.size
-  number = @numbers.get_or_insert(key_of(name), next)
-  if number == next { @names.push(unicode.trim(name)) }
-  number
-}
-
-// Well and well may be a slip that cuts a street in two, but 12A and 12a may be two places. So such
-// names are refused, and not merged.
-fn Junctions.number_street_end(edit self, name: Str, line: Size) -> Junction {
-  number = @number(name)
-  first = @street_ends.get_or_insert(Text(key_of(name)).lower_ascii(), number)
-  if first != number {
-    problem = "junctions {@names[first]} and {@names[number]} differ only in their capitals"
-    fail BadRow { line, problem }
-  }
-
-  number
-}
-
-data BadRow { line: Size, problem: Text }
-
-BadRow is Shown {
-  fn text(self) -> Text { "{@problem}, on line {@line}" }
 }
 
 const row_options = csv.RecordOptions { trim_cells: true, allow_missing: ["promised"] }

@@ -1,6 +1,5 @@
 import csv
 import random
-import unicode
 import ./input/samples {
   any_char_with, any_spaces, ditto, empty_rows, five_applicants, more_streets, no_applicants,
   refusal, retyped, row_refusal, rows_with_other_columns, streets,
@@ -69,14 +68,6 @@ test "a segment that's never dug still needs a length and a known surface" {
   expect row_refusal("S3,A,B,{each("", "0")},earth,{status}").starts_with("streets: length_m: ")
 }
 
-test "names are case-sensitive" {
-  survey = read_survey(streets + "s2,N,A,1,earth,open", applicants_header + "Asha,A\nasha,a")
-  expect survey.junctions == ["M", "N", "A", "a"]
-  expect survey.applicants.map(applicant => applicant.junction) == [2, 3]
-  expect row_refusal("s2,n,a,1,earth,open")
-    == "streets: junctions N and n differ only in their capitals, on line 4"
-}
-
 test "a status is read in any capitals" (capitals: u16) {
   for status in Status.all {
     var typed = ""
@@ -87,130 +78,6 @@ test "a status is read in any capitals" (capitals: u16) {
     expect read_survey(streets + "S3,A,B,1,earth,{typed}", no_applicants).segments[2].status
       == status
   }
-}
-
-test "a stray no-break space or line break doesn't cut a street in two" {
-  survey = read_survey(streets + "S3,{each("A\u{a0}", "\"A\n\"")},B,1,earth,open", no_applicants)
-  expect survey.junctions == ["M", "N", "A", "B"]
-}
-
-// Keyboards differ on whether the ज़ in बाज़ार is one character or two.
-test "an applicant's junction is found, whichever keyboard typed it" {
-  survey = read_survey(
-    streets + "S3,A,बा\u{95b}ार,1,earth,open",
-    applicants_header + "Asha,बा\u{91c}\u{93c}ार",
-  )
-  expect survey.applicants[0].junction == survey.segments[2].to
-}
-
-// A reader can tell any two of these apart.
-const places = [
-  "Well",
-  "well",
-  "Old Well",
-  "OldWell",
-  "Café",
-  "Cafe",
-  "बाजार",
-  "बा\u{95b}ार",
-  "बड\u{93c}ा चौक",
-  "க\u{bcb}யில்",
-  "ব\u{9cc}বাজার",
-]
-
-test "two names are one just when they read the same, wherever they're used" (seed: u64) {
-  var rng = random.new(seed)
-  for first in places {
-    for second in [first, places[rng.below(places.size)]] {
-      (a, b) = (retyped(first, edit rng), retyped(second, edit rng))
-      one_street = streets_header + "S1,{a},{b},1,earth,main"
-      if first != second and first.equals_no_case_ascii(second) {
-        expect refusal(one_street, no_applicants)
-          .ends_with("differ only in their capitals, on line 2")
-      } else {
-        survey = read_survey(one_street, applicants_header + "Asha,{b}")
-        street = survey.segments[0]
-        expect (street.from == street.to) == (first == second)
-        expect survey.applicants[0].junction == street.to
-      }
-
-      as_segments = row_refusal("{a},A,B,1,earth,open\n{b},B,C,1,earth,open")
-      as_applicants = refusal(streets, applicants_header + "{a},A\n{b},A")
-      for answer in [as_segments, as_applicants] {
-        expect if first == second { answer.contains("listed twice") } else { answer == "accepted" }
-      }
-    }
-  }
-}
-
-// The names in a group differ only in the capitals A to Z. An É is an E with a mark.
-const spellings: List<List<Text>> = [
-  ["Well", "well", "WELL"],
-  ["Old Well", "old well"],
-  ["OldWell"],
-  ["12A", "12a"],
-  ["Café Z", "CAFÉ Z", "café z"],
-  ["Cafe z"],
-  ["Δ"],
-  ["δ"],
-  ["बा\u{95b}ार"],
-]
-
-// The line of the first segment that spells a junction in a new way, and the names of both ways.
-fn first_clash(ends: [(Size, Size)]) -> (Int, Text, Text)? {
-  for at, (group, way) in ends {
-    if ends[..at].first_where(end => end.0 == group and end.1 != way) is some(earlier) {
-      return (2 + at / 2, spellings[group][earlier.1], spellings[group][way])
-    }
-  }
-
-  none
-}
-
-test "the streets are refused just when two junctions differ only in capitals" (seed: u64) {
-  var rng = random.new(seed)
-  for segment_count in 1..=5 {
-    var ends = List<(Size, Size)>(), text: Text = streets_header
-    for id in 0..segment_count {
-      text.add("S{id},")
-      for _ in 0..2 {
-        group = rng.below(spellings.size)
-        way = rng.below(spellings[group].size)
-        ends.push((group, way))
-        text.add(retyped(spellings[group][way], edit rng).replace("\n", " ") + ",")
-      }
-
-      text.add("1,earth,{if id == 0 { "main" } else { Status.all[rng.below(3)].name }}\n")
-    }
-
-    // An applicant's junction may be spelled in any way.
-    answer = refusal(text, applicants_header + "Rao,Well\nDas,well\nShah,12a")
-    expected = match first_clash(ends) {
-      some((line, first, second)) =>
-        "streets: junctions {first} and {second} differ only in their capitals, on line {line}"
-      none => "accepted"
-    }
-
-    expect key_of(answer) == key_of(expected)
-  }
-}
-
-// The joiner changes how Marathi's र् is drawn.
-test "a name is kept as it was first written, without the spaces around it" {
-  name = "सुर्\u{200d}या बा\u{95b}ार"
-  cell = "\"\u{a0}{name}\n\""
-  survey = read_survey(
-    streets_header + "{cell},{cell},{unicode.nfd(name)},1,earth,main",
-    applicants_header + "{cell},{name}",
-  )
-  expect survey.junctions == [name]
-  expect survey.segments[0].name == name and survey.applicants[0].name == name
-}
-
-test "a name with nothing to see is blank" (seed: u64) {
-  var rng = random.new(seed)
-  expect row_refusal("S3,A,{retyped("", edit rng)},1,earth,open")
-    == "streets: to: can't be blank, on line 4"
 }
 
 type Place = x | y | z
