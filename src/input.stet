@@ -4,6 +4,8 @@ import unicode
 import ./input/bad_row { BadRow }
 import ./input/junctions { Junctions }
 import ./input/names { Name, NameKey, key_of, visible }
+import ./input/quotes { Position }
+import ./input/repair
 import ./old_module { Length, OldModule, Price }
 import ./survey { Applicant, Segment, Status, Survey }
 
@@ -45,29 +47,11 @@ const row_options = csv.RecordOptions { trim_cells: true, allow_missing: ["promi
 
 // Turns a file as people write it into one that the CSV reader takes, with the same line numbers.
 fn tidied<Row: csv.Csv>(text: Str) -> Text {
-  plain = with_visible_header(text)
+  plain = repair.with_visible_header(text)
   if first_ditto_line(plain) is some(line) { fail unwritten_ditto("\"", line) }
-  tidy = with_exact_header<Row>(with_mended_rows(plain))
+  tidy = with_exact_header<Row>(repair.with_mended_rows(plain))
   refuse_dittos_for_names(tidy)
   tidy
-}
-
-// Drops the invisible characters up to the end of the header. That comes before any reading of
-// cells, since one may be outside a heading's quotes.
-fn with_visible_header(text: Str) -> Text {
-  var has_heading = false, is_in_quotes = false
-  for (at, char) in unicode.char_indices(text) {
-    match char {
-      '\n' if has_heading and not is_in_quotes => return visible(text[..at]) + text[at..]
-      '"' => is_in_quotes = not is_in_quotes
-      ',' => {}
-      else => if not char.is_space() and not unicode.is_default_ignorable(char) {
-        has_heading = true
-      }
-    }
-  }
-
-  visible(text)
 }
 
 fn unwritten_ditto(mark: Str, line: Size) -> BadRow {
@@ -98,20 +82,6 @@ fn ditto_in(cell: Str) -> Text? {
   if mark.equals_no_case_ascii("-do-") or (is_all_marks and mark != "") { mark } else { none }
 }
 
-// Where a character falls in its cell. After a closing quote, another makes a doubled one.
-type Position = before_cell | unquoted | in_quotes | after_quotes
-
-fn Position.after(self, char: Char) -> Position {
-  match (self, char) {
-    (:in_quotes, '"') => :after_quotes
-    (:in_quotes, _) => :in_quotes
-    (:before_cell | :after_quotes, '"') => :in_quotes
-    (_, ',') => :before_cell
-    (:before_cell, _) if char.is_space() => :before_cell
-    else => :unquoted
-  }
-}
-
 // A bare ditto mark is a quote that opens a cell, is followed, spaces aside, by a comma or the
 // line's end, and isn't closed on that line. The CSV reader would put the rows below in its cell.
 fn first_ditto_line(text: Str) -> Size? {
@@ -132,38 +102,6 @@ fn first_ditto_line(text: Str) -> Size? {
   }
 
   none
-}
-
-// The CSV reader only trims ASCII spaces, and refuses any outside a cell's quotes. It skips a blank
-// line, but not a row of empty cells.
-fn with_mended_rows(text: Str) -> Text {
-  var plain = ""
-  for char in text.chars {
-    plain.push_char(if char.is_space() and char.utf8_size() > 1 { ' ' } else { char })
-  }
-
-  // Only a row that's all on one line is mended, so a stray quote can't swallow the rows below it.
-  // An empty row always is, since a quoted cell that begins with a line break is a ditto mark.
-  var mended = "", is_in_quotes = false
-  for line in plain.split('\n') {
-    has_odd_quotes = line.count("\"") % 2 == 1
-    if is_in_quotes or has_odd_quotes {
-      mended.add("{line}\n")
-    } else {
-      row = csv.repair("{line}\n", ',', csv.Leniency { trim_around_quotes: true })
-      mended.add(if is_empty_row(row) { "\n" } else { row })
-    }
-
-    if has_odd_quotes { is_in_quotes = not is_in_quotes }
-  }
-
-  mended
-}
-
-fn is_empty_row(row: Str) -> Bool {
-  var cells = csv.reader(row, ',')
-  _ = cells.next() catch _ { return false }  // It's reported when the whole file is read.
-  cells.row.all(cell => unicode.trim(cell) == "")
 }
 
 // Rewrites the header for the CSV reader, which needs the used headings spelled exactly, and the
