@@ -2,9 +2,9 @@
 import csv
 import unicode
 import ./input/bad_row { BadRow }
+import ./input/dittos
 import ./input/junctions { Junctions }
-import ./input/names { Name, NameKey, key_of, visible }
-import ./input/quotes { Position }
+import ./input/names { Name, NameKey, key_of }
 import ./input/repair
 import ./old_module { Length, OldModule, Price }
 import ./survey { Applicant, Segment, Status, Survey }
@@ -46,62 +46,12 @@ pub fn read_survey(streets_csv: Str, applicants_csv: Str) -> Survey {
 const row_options = csv.RecordOptions { trim_cells: true, allow_missing: ["promised"] }
 
 // Turns a file as people write it into one that the CSV reader takes, with the same line numbers.
-fn tidied<Row: csv.Csv>(text: Str) -> Text {
+fn tidied<Row: csv.Csv>(text: Str, name_columns: [Str]) -> Text {
   plain = repair.with_visible_header(text)
-  if first_ditto_line(plain) is some(line) { fail unwritten_ditto("\"", line) }
+  dittos.refuse_bare_marks(plain)
   tidy = with_exact_header<Row>(repair.with_mended_rows(plain))
-  refuse_dittos_for_names(tidy)
+  dittos.refuse_in_place_of_names(tidy, name_columns)
   tidy
-}
-
-fn unwritten_ditto(mark: Str, line: Size) -> BadRow {
-  BadRow { line, problem: "a ditto mark ({mark}) has to be written out in full" }
-}
-
-const name_columns = ["segment", "from", "to", "applicant", "junction"]
-
-// A spreadsheet saves a ditto as a proper cell, which would be read as a name. This looks at the
-// whole file first, as a row with one ditto often has others, which would get a vaguer message.
-fn refuse_dittos_for_names(tidy: Str) {
-  var rows = csv.reader(tidy, ',')
-  _ = rows.next()
-  holds_names = rows.row.map(heading => name_columns.has(heading))
-  while rows.next() {
-    for at, cell in rows.row {
-      if holds_names.get(at) == true and ditto_in(cell) is some(mark) {
-        fail unwritten_ditto(mark, rows.line + rows.row[..at].sum(before => before.count("\n")))
-      }
-    }
-  }
-}
-
-// Returns what can be seen of a cell, if that's a ditto.
-fn ditto_in(cell: Str) -> Text? {
-  mark = unicode.words(visible(cell)).join("")
-  is_all_marks = mark.chars.all(char => char is '"' | '\'' | '“' | '”' | '‘' | '’' | '\u{3003}')
-  if mark.equals_no_case_ascii("-do-") or (is_all_marks and mark != "") { mark } else { none }
-}
-
-// A bare ditto mark is a quote that opens a cell, is followed, spaces aside, by a comma or the
-// line's end, and isn't closed on that line. The CSV reader would put the rows below in its cell.
-fn first_ditto_line(text: Str) -> Size? {
-  var position = Position.before_cell
-  for index, line in text.lines() {
-    var opened_at: Int? = none
-    for (at, char) in unicode.char_indices(line) {
-      if position is :before_cell and char == '"' { opened_at = at }
-      position = position.after(char)
-    }
-
-    if position is not :in_quotes {
-      position = :before_cell
-    } else if opened_at is some(at) {
-      rest = unicode.trim(line[at + 1..])
-      if rest == "" or rest.starts_with(",") { return index + 1 }
-    }
-  }
-
-  none
 }
 
 // Rewrites the header for the CSV reader, which needs the used headings spelled exactly, and the
@@ -134,7 +84,7 @@ fn with_exact_header<Row: csv.Csv>(text: Str) -> Text {
 }
 
 fn read_segments(text: Str, edit junctions: Junctions) -> List<Segment> {
-  tidy = tidied<StreetRow>(text)
+  tidy = tidied<StreetRow>(text, ["segment", "from", "to"])
   var rows = csv.named_reader(tidy, ','), segments = List<Segment>(), names = Set<NameKey>()
   var total_paise = 0
   while rows.next() {
@@ -191,7 +141,7 @@ fn too_costly(line: Size) -> BadRow {
 
 // An applicant may name a junction that no street has. It's then one that can't be reached.
 fn read_applicants(text: Str, edit junctions: Junctions) -> List<Applicant> {
-  tidy = tidied<ApplicantRow>(text)
+  tidy = tidied<ApplicantRow>(text, ["applicant", "junction"])
   var rows = csv.named_reader(tidy, ','), applicants = List<Applicant>(), names = Set<NameKey>()
   while rows.next() {
     row = rows.decode<ApplicantRow>(row_options)
