@@ -1,8 +1,10 @@
-// Reads a Survey from two CSV files, and has the old module price its segments.
+// Reads a Survey from two CSV files, and has the old module price its segments. The modules in
+// input/ deal with how people and spreadsheets write those files.
 import csv
 import unicode
 import ./input/bad_row { BadRow }
 import ./input/dittos
+import ./input/headings { Columns, Header, OptionalColumn }
 import ./input/junctions { Junctions }
 import ./input/names { Name, NameKey, key_of }
 import ./input/repair
@@ -11,20 +13,6 @@ import ./survey { Applicant, Segment, Status, Survey }
 
 pub type File = streets | applicants
 pub data BadInput { file: File, message: Text }
-
-data StreetRow {
-  segment: Name,
-  from: Name,
-  to: Name,
-  length_m: Length,
-  surface: Name,
-  status: Text,
-}
-
-data ApplicantRow { applicant: Name, junction: Name, promised: Text = "" }
-
-StreetRow is csv.Csv
-ApplicantRow is csv.Csv
 
 pub fn read_survey(streets_csv: Str, applicants_csv: Str) -> Survey {
   var junctions = Junctions.new()
@@ -43,52 +31,49 @@ pub fn read_survey(streets_csv: Str, applicants_csv: Str) -> Survey {
   Survey.new(junctions.names, segments, applicants)
 }
 
-const row_options = csv.RecordOptions { trim_cells: true, allow_missing: ["promised"] }
+// Refuses a file for what can be seen before its rows are read, or else returns it as the CSV
+// reader needs it, with the same line numbers. Only the first mistake is reported, so the order of
+// these steps decides which one the team hears of.
+fn checked_and_repaired(text: Str, columns: Columns) -> Text {
+  // A bare ditto mark upsets all the quotes below it, so it's looked for first.
+  visible = repair.with_visible_header(text)
+  dittos.refuse_bare_marks(visible)
 
-// Turns a file as people write it into one that the CSV reader takes, with the same line numbers.
-fn tidied<Row: csv.Csv>(text: Str, name_columns: [Str]) -> Text {
-  plain = repair.with_visible_header(text)
-  dittos.refuse_bare_marks(plain)
-  tidy = with_exact_header<Row>(repair.with_mended_rows(plain))
-  dittos.refuse_in_place_of_names(tidy, name_columns)
-  tidy
+  mended = repair.with_mended_rows(visible)
+  header = Header.read(mended)
+  header.refuse_missing_columns(columns)
+  header.refuse_near_misses(columns)
+
+  // This parses every row, and so refuses any other quote that's out of place.
+  exact = csv.with_changes(mended, csv.Writer.for_programs(','), header.respellings(columns))
+  dittos.refuse_in_place_of_names(exact, columns.holding_names)
+  exact
 }
 
-// Rewrites the header for the CSV reader, which needs the used headings spelled exactly, and the
-// others all different. It's checked here too, or a file with no rows could be anything.
-fn with_exact_header<Row: csv.Csv>(text: Str) -> Text {
-  var header = csv.reader(text, ',')
-  _ = header.next()
-  used = csv.column_names<Row>()
-  headings = header.row.map(heading => unicode.trim(heading).lower_ascii())
-  for column in used {
-    if not headings.has(column) and not row_options.allow_missing.has(column) {
-      fail BadRow { line: header.line, problem: "no column is named {column}" }
-    }
-  }
-
-  // The column may be left out, so a slip in its heading would drop every promise without a word.
-  lacks_promises = used.has("promised") and not headings.has("promised")
-  if lacks_promises and headings.find_where(heading => heading.contains("promis")) is some(at) {
-    problem = "no column is named promised, but one is named {unicode.trim(header.row[at])}"
-    fail BadRow { line: header.line, problem }
-  }
-
-  var changes = List<csv.Change>()
-  for at, heading in headings {
-    exact = if used.has(heading) { heading } else { "{at} {header.row[at]}" }
-    changes.push(:set(header.row_number, at, exact))
-  }
-
-  csv.with_changes(text, csv.Writer.for_programs(','), changes)
+data StreetRow {
+  segment: Name,
+  from: Name,
+  to: Name,
+  length_m: Length,
+  surface: Name,
+  status: Text,
 }
+
+StreetRow is csv.Csv
+
+const street_columns = Columns {
+  used: csv.column_names<StreetRow>(),
+  holding_names: ["segment", "from", "to"],
+}
+
+const street_options = csv.RecordOptions { trim_cells: true }
 
 fn read_segments(text: Str, edit junctions: Junctions) -> List<Segment> {
-  tidy = tidied<StreetRow>(text, ["segment", "from", "to"])
-  var rows = csv.named_reader(tidy, ','), segments = List<Segment>(), names = Set<NameKey>()
+  checked = checked_and_repaired(text, street_columns)
+  var rows = csv.named_reader(checked, ','), segments = List<Segment>(), names = Set<NameKey>()
   var total_paise = 0
   while rows.next() {
-    row = rows.decode<StreetRow>(row_options)
+    row = rows.decode<StreetRow>(street_options)
     line = rows.line
     status = status_of(row.status, line)
     if not names.add(key_of(row.segment)) {
@@ -139,12 +124,24 @@ fn too_costly(line: Size) -> BadRow {
   BadRow { line, problem: "the segments are too long for their prices to be added up" }
 }
 
+data ApplicantRow { applicant: Name, junction: Name, promised: Text = "" }
+
+ApplicantRow is csv.Csv
+
+const applicant_columns = Columns {
+  used: csv.column_names<ApplicantRow>(),
+  holding_names: ["applicant", "junction"],
+  optional: [OptionalColumn { heading: "promised", stem: "promis" }],
+}
+
+const applicant_options = csv.RecordOptions { trim_cells: true, allow_missing: ["promised"] }
+
 // An applicant may name a junction that no street has. It's then one that can't be reached.
 fn read_applicants(text: Str, edit junctions: Junctions) -> List<Applicant> {
-  tidy = tidied<ApplicantRow>(text, ["applicant", "junction"])
-  var rows = csv.named_reader(tidy, ','), applicants = List<Applicant>(), names = Set<NameKey>()
+  checked = checked_and_repaired(text, applicant_columns)
+  var rows = csv.named_reader(checked, ','), applicants = List<Applicant>(), names = Set<NameKey>()
   while rows.next() {
-    row = rows.decode<ApplicantRow>(row_options)
+    row = rows.decode<ApplicantRow>(applicant_options)
     if not names.add(key_of(row.applicant)) {
       fail BadRow { line: rows.line, problem: "applicant {row.applicant} is listed twice" }
     }

@@ -1,8 +1,4 @@
-import random
-import ./input/samples {
-  any_char_with, any_spaces, ditto, empty_rows, five_applicants, more_streets, no_applicants,
-  refusal, retyped, row_refusal, rows_with_other_columns, streets,
-}
+import ./input/samples { ditto, no_applicants, promised_in, refusal, row_refusal, streets }
 import ./old_module { Metres }
 import ./town { applicants_header, promises_header, streets_header }
 
@@ -30,11 +26,6 @@ test "a spreadsheet's export is read" {
   survey = read_survey(exported, "junction,applicant\r\nमंदिर,Asha\r\n")
   expect survey.segments[0].name == "Lane 1, east" and survey.segments[0].price == 130_000
   expect survey.applicants == [Applicant { name: "Asha", junction: 0 }]
-}
-
-test "two phone columns don't stop the applicants being read" {
-  survey = read_survey(streets, "applicant,Phone,junction,Phone\nAsha,98450,A,98451")
-  expect survey.applicants == [Applicant { name: "Asha", junction: 2 }]
 }
 
 test "a bad segment is refused, with its line" {
@@ -112,43 +103,9 @@ test "the streets need a main" {
     == "streets: no segment has the status main"
 }
 
-test "a file without its columns is refused, even if it has no rows" {
-  expect refusal(applicants_header, streets) == "streets: no column is named segment, on line 1"
-  expect refusal(streets, each("", "Asha,A"))
-    == "applicants: no column is named applicant, on line 1"
-}
-
-fn with_other_columns(text: Str, edit rng: random.Rng) -> Text {
-  rows_with_other_columns(text, edit rng).map(row => row.join(",")).join("\n")
-}
-
-test "other columns change nothing, whatever they're called and wherever they are" (seed: u64) {
-  var rng = random.new(seed)
-  applicants =
-    each(applicants_header + "Asha,A\nRavi,Z\n", promises_header + "Asha,A,yes\nRavi,Z,\n")
-  expect read_survey(
-    with_other_columns(streets, edit rng),
-    with_other_columns(applicants, edit rng),
-  ) == read_survey(streets, applicants)
-}
-
-test "a column that's used can't be there twice" {
-  expect refusal(streets, "applicant,junction,{each("junction", " Junction")}\nAsha,A,N")
-    == "applicants: two columns have the same name, on line 1"
-}
-
-test "a mistake is reported on its own line, below a heading that takes two" {
-  expect refusal(streets, "applicant,junction,\"Phone\n(home)\"\nAsha,,98450")
-    == "applicants: junction: can't be blank, on line 3"
-}
-
 test "nobody applies twice" {
   expect refusal(streets, applicants_header + "Asha,A\nAsha,N")
     == "applicants: applicant Asha is listed twice, on line 3"
-}
-
-fn promised_in(applicants_csv: Str) -> List<Bool> {
-  read_survey(streets, applicants_csv).applicants.map(applicant => applicant.is_promised)
 }
 
 test "a promise is yes, no or empty, in any capitals" {
@@ -166,88 +123,6 @@ test "any other promise is refused, with its line" {
   cell = each("y", "true", "1", "0", "-", "yes.", "y es", "by March", "\"yes,\nMarch\"")
   expect refusal(streets, promises_header + "Asha,A,yes\n,,\nRavi,{each("A", "M", "Z")},{cell}")
     == "applicants: promised: must be yes, no or empty, on line 4"
-}
-
-test "the heading promised may be anywhere, in any capitals, but only once" {
-  heading = each("promised", "PROMISED", " Promised\u{a0}")
-  expect promised_in("{heading},applicant,junction\nyes,Asha,A\n,Ravi,A") == [true, false]
-  expect refusal(streets, "applicant,promised,junction,{heading}\n{each("", "Asha,yes,A,yes")}")
-    == "applicants: two columns have the same name, on line 1"
-}
-
-// Puts them anywhere, even outside a cell's quotes.
-fn with_invisibles(text: Str, edit rng: random.Rng) -> Text {
-  var pasted = ""
-  for char in "{text} ".chars {
-    if rng.below(4) == 0 {
-      pasted.push_char(any_char_with("Default_Ignorable_Code_Point", edit rng))
-    }
-
-    pasted.push_char(char)
-  }
-
-  pasted.trim_suffix(" ")
-}
-
-// The file with other columns and empty rows, without and with invisible characters in its header.
-fn clean_and_pasted(text: Str, edit rng: random.Rng) -> (Text, Text) {
-  var rows = rows_with_other_columns(text, edit rng)
-  for edit heading in rows[0] {
-    if rng.below(3) == 0 and not heading.contains("\"") { heading = "\"{heading}\"" }
-  }
-
-  (above, headings) = (empty_rows(edit rng), rows[0].join(","))
-  below = rows[1..].map(row => "\n" + row.join(",")).join("")
-  (above + headings + below, above + with_invisibles(headings, edit rng) + below)
-}
-
-// The joiners below the header are part of the names, and have to stay.
-test "invisible characters in the headings change nothing" (seed: u64) {
-  var rng = random.new(seed)
-  (clean_streets, pasted_streets) =
-    clean_and_pasted(streets + "S\u{200d}3,A,B,1,earth,open", edit rng)
-  (clean, pasted) = clean_and_pasted(promises_header + "As\u{200d}ha,A,yes\nRavi,B,", edit rng)
-  survey = read_survey(pasted_streets, pasted)
-  expect survey == read_survey(clean_streets, clean)
-  expect survey.segments[2].name == "S\u{200d}3"
-  expect survey.applicants[0] == Applicant { name: "As\u{200d}ha", junction: 2, is_promised: true }
-}
-
-test "invisible characters in the headings don't change a refusal" (seed: u64) {
-  var rng = random.new(seed)
-  for headings in ["applicant", "applicant,junction,Promised?", "promised,{promises_header}"] {
-    (clean, pasted) = clean_and_pasted(headings, edit rng)
-    expect refusal(streets, clean) != "accepted"
-    expect refusal(streets, pasted) == refusal(streets, clean)
-  }
-}
-
-test "a byte-order mark below an empty row doesn't hide the promises" {
-  heading = each("promised", "\"promised\"")
-  expect promised_in(",,\n\u{feff}{heading},applicant,junction\nyes,Asha,A") == [true]
-}
-
-test "a heading with promis in it is refused, unless promised is there too" (seed: u64) {
-  var rng = random.new(seed), heading: Text = ["", "Is ", "com", "(1) "][rng.below(4)]
-  for letter in "promis".bytes {
-    heading.push_char(Char(if rng.below(2) == 0 { letter.upper_ascii() } else { letter }))
-  }
-
-  heading.add(["", "e", "es", "ed?", "ed by", "sed", "ed (y/n)"][rng.below(7)])
-  (_, alone) = clean_and_pasted("applicant,{heading},junction\nAsha,yes,A", edit rng)
-  expect refusal(streets, alone)
-    .starts_with("applicants: no column is named promised, but one is named {heading}, on line ")
-
-  (_, beside) =
-    clean_and_pasted("{heading},{promises_header}yes,Asha,A,\nsoon,Ravi,A,yes", edit rng)
-  expect promised_in(beside) == [false, true]
-  expect refusal("{heading},{streets_header}yes,S1,M,N,50,bitumen,main", no_applicants)
-    == "accepted"
-}
-
-test "among the streets, promised is just another column" {
-  with_notes = "promised,promised,{streets_header}by March,,S1,M,N,50,bitumen,main"
-  expect refusal(with_notes, no_applicants) == "accepted"
 }
 
 // Each case mends the mistake that the one before it reports.

@@ -1,8 +1,6 @@
 // The spec's rules, in its own terms, proved of every Plan. A Plan's own claims are about one
 // trench at a time, and these say what that means for an applicant.
-import ./plan {
-  Plan, Trench, follows_open_street, grows_from_main, has_gas, is_cut_off, is_needed, is_path,
-}
+import ./plan { Plan, Trench, follows_open_street, grows_from_main, has_gas, is_cut_off, is_path }
 import ./survey { Applicant, Survey }
 
 // A path from the main that keeps to dug segments, in either direction, and takes none twice.

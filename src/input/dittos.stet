@@ -27,7 +27,7 @@ pub fn refuse_bare_marks(text: Str) {
 
 // A spreadsheet saves a ditto as a proper cell, which would be read as a name. This looks at the
 // whole file first, as a row with one ditto often has others, which would get a vaguer message.
-pub fn refuse_in_place_of_names(text: Str, name_columns: [Str]) {
+pub fn refuse_in_place_of_names(text: Str, name_columns: [Text]) {
   var rows = csv.reader(text, ',')
   _ = rows.next()
   holds_names = rows.row.map(heading => name_columns.has(heading))

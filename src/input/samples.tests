@@ -20,6 +20,10 @@ pub fn refusal(streets_csv: Str, applicants_csv: Str) -> Text {
 
 pub fn row_refusal(row: Str) -> Text { refusal(streets + row, no_applicants) }
 
+pub fn promised_in(applicants_csv: Str) -> List<Bool> {
+  read_survey(streets, applicants_csv).applicants.map(applicant => applicant.is_promised)
+}
+
 pub fn any_char_with(property: Str, edit rng: random.Rng) -> Char {
   ranges = unicode.property_ranges(property) else panic("Unicode has that property")
   at = 2 * rng.below(ranges.size / 2)
