@@ -125,6 +125,22 @@ pub fn houses_with_gas(survey: Survey, dug: [Segment]) -> Int {
   survey.applicants.count(applicant => has_gas[applicant.junction])
 }
 
+// The fewest open streets from `start` to each junction.
+pub fn streets_from(survey: Survey, start: Junction, can_cross_main: Bool) -> Map<Junction, Int> {
+  var counts = Map.of_pairs([(start, 0)])
+  for count in 0..survey.junctions.size {
+    for segment in survey.segments {
+      for (from, to) in [(segment.from, segment.to), (segment.to, segment.from)] {
+        if survey.on_main[from] and not can_cross_main { continue }
+        is_way_on = segment.status is :open and counts.get(from) == count
+        if is_way_on and not counts.has(to) { counts[to] = count + 1 }
+      }
+    }
+  }
+
+  counts
+}
+
 // A town whose open streets form a tree, with few lengths, so that many choices of them tie.
 pub fn random_tree(seed: u64, segment_count: Size, house_count: Size, longest: Size) -> Survey {
   var rng = random.new(seed), town = Town {}

@@ -1,6 +1,6 @@
 import random
 import ./design { Design }
-import ./helpers { houses_with_gas, ids, names, random_grid, random_town, sketch }
+import ./helpers { houses_with_gas, ids, names, random_grid, random_town, sketch, streets_from }
 import ./survey { Segment, Survey }
 import ./town { Town }
 
@@ -149,53 +149,6 @@ test "rerouting a finished plan again changes nothing" (seed: u64) {
   survey = random_grid(seed, side: 14, house_count: 50)
   plan = Design.of(survey).new_plan
   expect improve(plan).sorted() == plan.trenches.map(trench => trench.segment).sorted()
-}
-
-// The fewest open streets from `start` to each junction.
-fn streets_from(survey: Survey, start: Junction, can_cross_main: Bool) -> Map<Junction, Int> {
-  var counts = Map.of_pairs([(start, 0)])
-  for count in 0..survey.junctions.size {
-    for segment in survey.segments {
-      for (from, to) in [(segment.from, segment.to), (segment.to, segment.from)] {
-        if survey.on_main[from] and not can_cross_main { continue }
-        is_way_on = segment.status is :open and counts.get(from) == count
-        if is_way_on and not counts.has(to) { counts[to] = count + 1 }
-      }
-    }
-  }
-
-  counts
-}
-
-test "a branch is grouped with its nearest neighbors, however far off they are" (seed: u64) {
-  survey = random_town(seed, junction_count: 40, segment_count: 65, house_count: 6, longest: 99)
-  layout = Layout.of(survey, Design.of(survey).old_plan.trenches)
-  for start in 0..survey.junctions.size {
-    if not layout.is_branch_head(start) { continue }
-    counts = streets_from(survey, start, can_cross_main: false)
-    to_all = counts.filter_map((at, count) => if layout.is_branch_head(at) { count } else { none })
-    group = nearest_heads(layout, start, 4)
-    expect Set.of(group).size == group.size and group.all(head => layout.is_branch_head(head))
-    expect group.map(head => counts[head]) == to_all.sorted().first_items(4)
-  }
-}
-
-test "the neighbors across the main are the nearest of all, and are marked" (seed: u64) {
-  survey = random_town(seed, junction_count: 40, segment_count: 65, house_count: 9, longest: 99)
-  layout = Layout.of(survey, Design.of(survey).old_plan.trenches)
-  for start, group in neighbors_by_junction(layout) {
-    if not layout.is_branch_head(start) { continue }
-    counts = streets_from(survey, start, can_cross_main: true)
-    to_all = counts.filter_map((at, count) => if layout.is_branch_head(at) { count } else { none })
-    heads = group.map(near => near.head)
-    expect Set.of(heads).size == heads.size and heads.all(head => layout.is_branch_head(head))
-    expect heads.map(head => counts[head]) == to_all.sorted().first_items(4)
-
-    on_this_side = streets_from(survey, start, can_cross_main: false)
-    expect group.all(
-      near => near.is_across_main or on_this_side.get(near.head) == counts[near.head]
-    )
-  }
 }
 
 // Takes up the trenches that lead to no house, one at a time.
