@@ -4,10 +4,15 @@ import ./neighbors
 import ./plan { Plan }
 import ./reconnect
 import ./survey { Junction, SegmentId }
+import ./turns { Turns }
 
 // How many neighboring branches are removed together. It takes at least two to find a trench that
 // only pays when it's shared. Each one beyond four doubles the time, and saves under 0.1%.
 const group_size = 4
+
+// How many of the branches nearest to a change get another turn. The first `group_size` may just be
+// those that changed, so this reaches a whole group further.
+const revisit_count = 2 * group_size
 
 // Returns the segments to dig instead. It ends because every change makes the plan cheaper.
 pub fn improve(plan: Plan) -> List<SegmentId> {
@@ -33,21 +38,18 @@ fn reroute_each_branch(edit layout: Layout, size: Size) -> Bool {
     last neighbors.on_same_side(_, _, count) returned found and count == size and found == group
   }
 
-  var has_changed = false, turns = Deque<Junction>()
-  var has_turn = List.filled(layout.exits.size, true)
-  for junction in 0..layout.exits.size { turns.push_back(junction) }
-  while turns.pop_front() is some(junction) {
-    has_turn[junction] = false
+  var has_changed = false, turns = Turns.for_all(layout.exits.size)
+  while turns.next() is some(junction) {
     if not layout.is_branch_head(junction) { continue }
     heads = neighbors.on_same_side(layout, junction, size)
-    adjoining = heads.flat_map(head => layout.adjoining_heads(head))
+    along_old_trenches = heads.flat_map(head => layout.adjoining_heads(head))
     if not reroute(edit layout, heads) { continue }
     has_changed = true
 
-    // The nearest may all be in one courtyard, and the adjoining leave out other taps' branches.
-    for head in adjoining + neighbors.on_same_side(layout, junction, 2 * group_size) {
-      if not replace(edit has_turn[head], true) { turns.push_back(head) }
-    }
+    // Neither list is enough alone. The next branch along a trench may be far down the road, and a
+    // branch in the next street may be fed from another part of the main.
+    turns.add_all(along_old_trenches)
+    turns.add_all(neighbors.on_same_side(layout, junction, revisit_count))
   }
 
   has_changed
