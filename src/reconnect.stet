@@ -27,30 +27,30 @@ type Step =
 
 type Search {
   layout: read Layout,
-  budget: Int,
+  cost_to_beat: Int,                                // In paise.
   head_of: Map<Junction, Junction>,                 // For each junction of a branch.
   ways_out: Map<Junction, List<(Junction, Exit)>>,  // For each branch, by its head.
-  routes: List<Map<Place, Route>>,                  // For each subset.
+  solved: List<Map<Place, Route>>,                  // The best routes of each finished subset.
 }
 
-// Returns the trenches to graft on, or none if they can't cost less than the budget, in paise.
-pub fn cheapest(layout: Layout, heads: [Junction], budget: Int) -> List<Trench>? {
-  var search = Search.new(layout, heads, budget)
+// Returns the trenches to graft on, or none if they can't beat that cost, in paise.
+pub fn cheapest(layout: Layout, heads: [Junction], cost_to_beat: Int) -> List<Trench>? {
+  var search = Search.new(layout, heads, cost_to_beat)
   everything = (1 << heads.size) - 1
   for subset in 1..=everything {
-    search.routes.push(search.spread(search.meeting_places(subset, heads)))
+    search.solved.push(search.spread(search.meeting_places(subset, heads)))
   }
 
-  if not search.routes[everything].has(supply) { return none }
+  if not search.solved[everything].has(supply) { return none }
   var trenches = List<Trench>()
   search.trace_back(everything, supply, edit trenches)
   trenches
 }
 
-fn Search.new(layout: Layout, heads: [Junction], budget: Int) -> Search {
+fn Search.new(layout: Layout, heads: [Junction], cost_to_beat: Int) -> Search {
   from layout
 
-  var search = Search { layout, budget, head_of: Map(), ways_out: Map(), routes: [Map()] }
+  var search = Search { layout, cost_to_beat, head_of: Map(), ways_out: Map(), solved: [Map()] }
   for head in heads {
     branch = layout.branch(head)
     for junction in branch { search.head_of[junction] = head }
@@ -58,7 +58,7 @@ fn Search.new(layout: Layout, heads: [Junction], budget: Int) -> Search {
     var ways_out = List<(Junction, Exit)>()
     for junction in branch {
       for exit in layout.exits[junction] {
-        if exit.paise < budget and search.head_of.get(exit.to) != head {
+        if exit.paise < cost_to_beat and search.head_of.get(exit.to) != head {
           ways_out.push((junction, exit))
         }
       }
@@ -75,67 +75,70 @@ fn Search.place_of(self, junction: Junction) -> Place {
   @head_of.get(junction) else supply
 }
 
-// The routes of the subset that's being worked on.
-type Routes {
-  to: Map<Place, Route>,
+// The search for one subset's routes, while it's under way. They then go into `Search.solved`.
+type SubsetSearch {
+  best_to: Map<Place, Route>,
   others: List<Place>,  // The supply, and the branches that aren't in the subset.
   limit: Int,           // A route is only of use if it costs less than this, in paise.
 }
 
 // This subtracts, since the sum could overflow.
-fn Routes.can_afford(self, before: Int, more: Int) -> Bool { more < @limit - before }
+fn SubsetSearch.can_afford(self, before: Int, more: Int) -> Bool { more < @limit - before }
 
 // Keeps a route if it's the best yet to its place. One that's dearer than a route to the supply or
 // to another branch is of no use, since the subset could go there instead. One that ties is kept,
 // or two subsets could each rely on going to the other.
-fn Routes.offer(edit self, place: Place, paise: Int, step: Step) -> Bool {
+fn SubsetSearch.offer(edit self, place: Place, paise: Int, step: Step) -> Bool {
   require paise < @limit
 
-  if @to.get(place) is some(best) and best.paise <= paise { return false }
-  @to[place] = Route { paise, last_step: step }
+  if @best_to.get(place) is some(best) and best.paise <= paise { return false }
+  @best_to[place] = Route { paise, last_step: step }
   if @others.has(place) { @limit = paise + 1 }
   true
 }
 
 // Finds where a subset comes together with no more digging, given the routes for the smaller ones.
-fn Search.meeting_places(self, subset: Subset, heads: [Junction]) -> Routes {
-  var routes = Routes { to: Map(), others: [supply], limit: @budget }
+fn Search.meeting_places(self, subset: Subset, heads: [Junction]) -> SubsetSearch {
+  var current = SubsetSearch { best_to: Map(), others: [supply], limit: @cost_to_beat }
   for index, head in heads {
-    if subset == 1 << index { routes.to[head] = Route { paise: 0, last_step: :start } }
-    if (subset & (1 << index)) == 0 { routes.others.push(head) }
+    if subset == 1 << index {
+      current.best_to[head] = Route { paise: 0, last_step: :start }
+    }
+
+    if (subset & (1 << index)) == 0 { current.others.push(head) }
   }
 
   for part in 1..subset {
     rest = subset - part
     if (part & rest) != 0 or part > rest { continue }
-    for place, first in @routes[part] {
-      second = @routes[rest].get(place) else continue
-      if routes.can_afford(first.paise, second.paise) {
-        _ = routes.offer(place, first.paise + second.paise, :join(part))
+    for place, first in @solved[part] {
+      second = @solved[rest].get(place) else continue
+      if current.can_afford(first.paise, second.paise) {
+        _ = current.offer(place, first.paise + second.paise, :join(part))
       }
     }
   }
 
-  routes
+  current
 }
 
 // Extends the routes along the streets, cheapest first, as in Dijkstra's search.
-fn Search.spread(self, take routes: Routes) -> Map<Place, Route> {
-  var queue = Heap.of(routes.to.map((place, route) => (route.paise, place)), (a, b) => a < b)
+fn Search.spread(self, take current: SubsetSearch) -> Map<Place, Route> {
+  var queue = Heap.of(current.best_to.map((place, route) => (route.paise, place)), (a, b) => a < b)
   while queue.pop((a, b) => a < b) is some((paise, place)) {
-    if routes.others.has(place) { break }
-    if paise > routes.to[place].paise { continue }
+    if current.others.has(place) { break }
+    if paise > current.best_to[place].paise { continue }
     @each_way_out(place, (junction, exit) => {
-      if not routes.can_afford(paise, exit.paise) { return }
+      if not current.can_afford(paise, exit.paise) { return }
       next = @place_of(exit.to)
       trench = Trench { segment: exit.segment, from: exit.to, to: junction }
-      if routes.offer(next, paise + exit.paise, :dig(trench)) {
+      if current.offer(next, paise + exit.paise, :dig(trench)) {
         queue.push((paise + exit.paise, next), (a, b) => a < b)
       }
     })
   }
 
-  routes.to
+  current.best_to
 }
 
 fn Search.each_way_out(self, place: Junction, visit: fn(Junction, Exit)) {
@@ -150,7 +153,7 @@ fn Search.each_way_out(self, place: Junction, visit: fn(Junction, Exit)) {
 fn Search.trace_back(self, subset: Subset, end: Place, edit trenches: List<Trench>) {
   var place = end
   loop {
-    match @routes[subset][place].last_step {
+    match @solved[subset][place].last_step {
       :start => return
       :dig(trench) => {
         trenches.push(trench)

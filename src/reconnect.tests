@@ -6,10 +6,10 @@ import ./survey { Survey }
 const metre = 45_000  // Of earth, in paise.
 
 // Cuts branches off a plan, and names the segments that would reconnect them.
-fn reconnected(survey: Survey, dug: Str, heads: Str, budget: Int = 1000 * metre) -> Text? {
+fn reconnected(survey: Survey, dug: Str, heads: Str, cost_to_beat: Int = 1000 * metre) -> Text? {
   var layout = Layout.of(survey, Plan.of(survey, ids(survey, dug)).trenches)
   cut = layout.cut(junctions(survey, heads))
-  names(survey, (try cheapest(layout, cut.heads, budget)).map(trench => trench.segment))
+  names(survey, (try cheapest(layout, cut.heads, cost_to_beat)).map(trench => trench.segment))
 }
 
 test "a branch is reconnected from whichever of its junctions is cheapest" {
@@ -17,10 +17,10 @@ test "a branch is reconnected from whichever of its junctions is cheapest" {
   expect reconnected(survey, "NA AB", "A") == "BX XM"
 }
 
-test "the route has to cost less than the budget" {
+test "the route has to be cheaper than the cost to beat" {
   survey = sketch("M=N, N-A 10, A-X 3, X-M 4", "A")
-  expect reconnected(survey, "NA", "A", budget: 7 * metre) is none
-  expect reconnected(survey, "NA", "A", budget: 7 * metre + 1) == "AX XM"
+  expect reconnected(survey, "NA", "A", cost_to_beat: 7 * metre) is none
+  expect reconnected(survey, "NA", "A", cost_to_beat: 7 * metre + 1) == "AX XM"
 }
 
 test "a branch may tap a trench that wasn't cut" {

@@ -77,7 +77,7 @@ fn reroute_across_main(edit layout: Layout) -> Bool {
 fn reroute(edit layout: Layout, heads: [Junction]) -> Bool {
   cut = layout.cut(heads)
   saved = cut.lifted.sum(trench => layout.survey.segments[trench.segment].price.units)
-  trenches = reconnect.cheapest(layout, cut.heads, budget: saved) else {
+  trenches = reconnect.cheapest(layout, cut.heads, cost_to_beat: saved) else {
     layout.undo(cut)
     return false
   }

@@ -215,10 +215,10 @@ fn lanes_from_one_tap(edit rng: random.Rng) -> Survey {
   in_any_order(town, edit rng)
 }
 
-// Tries every set of the spare segments that costs less than the budget, in paise.
-fn can_connect(survey: Survey, count: Int, dug: [Segment], spare: [Segment], budget: Int) -> Bool {
+// Tries every set of the spare segments that costs less than the limit, in paise.
+fn can_connect(survey: Survey, count: Int, dug: [Segment], spare: [Segment], limit: Int) -> Bool {
   for at, segment in spare {
-    left = budget - segment.price.units
+    left = limit - segment.price.units
     if left > 0 and can_connect(survey, count, dug + [segment], spare[at + 1..], left) {
       return true
     }
