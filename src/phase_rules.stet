@@ -32,9 +32,9 @@ pub proof fn no_phase_overspends(schedule: Schedule, phase: Size) {
 
 // The phases and `later` together cost just what the plan does.
 pub proof fn each_trench_is_charged_once(schedule: Schedule) {
-  claim charged_by(schedule, schedule.budgets.size + 1) == schedule.plan.cost.units
+  claim charged_by(schedule, schedule.later()) == schedule.plan.cost.units
 
-  charges_add_up(schedule, schedule.budgets.size + 1)
+  charges_add_up(schedule, schedule.later())
 }
 
 // Trenches that are already dug lead from the main to the end of each one.

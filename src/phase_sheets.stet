@@ -8,7 +8,7 @@ import ./survey { Segment }
 import ./totals { Total, centimetres, dug, dug_in, of_surface, put_off }
 
 pub fn phases(schedule: Schedule) -> Sheet {
-  spec later = schedule.budgets.size + 1
+  spec later = schedule.later()
   claim result.rows.size == later + 1
   claim every row in 0..later {
     names_phase(result.cell(row, "Phase"), schedule, row + 1)
@@ -39,7 +39,7 @@ pub fn phases(schedule: Schedule) -> Sheet {
 }
 
 fn phase_row(schedule: Schedule, phase: Phase) -> List<Text> {
-  claim if phase <= schedule.budgets.size {
+  claim if phase < schedule.later() {
     shows(result[3].bytes, sanctioned_by(schedule.budgets, phase) - charged_by(schedule, phase))
   }
 
@@ -64,7 +64,7 @@ spec fn shows_metres(cells: [Text], rates: [Rate], segments: [Segment]) -> Bool 
 }
 
 pub fn metres_by_phase(schedule: Schedule, rates: [Rate]) -> Sheet {
-  spec later = schedule.budgets.size + 1
+  spec later = schedule.later()
   claim result.rows.size == later + 1 and result.header.size == rates.size + 2
   claim every at, rate in rates { result.header[at + 1] == rate.surface }
   claim every row in 0..later {
@@ -113,7 +113,7 @@ fn framed(first: Str, take cells: List<Text>, last: Str) -> List<Text> {
 pub fn waiting(schedule: Schedule) -> Sheet {
   spec plan = schedule.plan
   spec left_waiting = plan.survey.applicants.filter(
-    applicant => schedule.phase_at[applicant.junction] > schedule.budgets.size
+    applicant => schedule.phase_at[applicant.junction] == schedule.later()
   )
   claim result.rows.size == left_waiting.size
   claim every row, applicant in left_waiting {

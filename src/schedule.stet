@@ -10,13 +10,20 @@ import ./survey { Applicant, Junction }
 // Phases are numbered from 1, and the number after the last budget's stands for `later`.
 pub type Phase = Size
 
+// Claims use this too, so it has one of its own.
+fn later_after(budgets: [Budget]) -> Phase {
+  claim result == budgets.size + 1
+
+  budgets.size + 1
+}
+
 pub type Schedule {
   pub readonly plan: read Plan,
   pub readonly budgets: List<Budget>,
   // For each junction, the phase of the trench that ends there, or 0 if none does.
   pub readonly phase_at: List<Phase>,
 }
-  claim gives_each_trench_a_phase(@plan, @phase_at, @budgets.size + 1)
+  claim gives_each_trench_a_phase(@plan, @phase_at, later_after(@budgets))
   claim every trench in @plan.trenches { @phase_at[trench.from] <= @phase_at[trench.to] }
   claim every at, trench in @plan.trenches {
     is_needed_in_phase(@plan, @phase_at, at + 1, trench.to)
@@ -74,10 +81,10 @@ pub fn Schedule.of(plan: Plan, budgets: [Budget]) -> Schedule {
   Schedule.of(plan, budgets[..budgets.size - 1]).with_budget(last)
 }
 
-pub fn Schedule.later(self) -> Phase { @budgets.size + 1 }
+pub fn Schedule.later(self) -> Phase { later_after(@budgets) }
 
 pub spec fn names_phase(cell: [u8], schedule: Schedule, phase: Int) -> Bool {
-  cell == if phase <= schedule.budgets.size { signed_decimal(phase) } else { "later".bytes }
+  cell == if phase < schedule.later() { signed_decimal(phase) } else { "later".bytes }
 }
 
 pub fn Schedule.name_of(self, phase: Phase) -> Text {
@@ -123,7 +130,7 @@ fn Schedule.all_later(plan: Plan) -> Schedule {
   from plan
 
   var phase_at = List<Phase>.filled(plan.survey.junctions.size, 0)
-  for trench in plan.trenches { phase_at[trench.to] = 1 }
+  for trench in plan.trenches { phase_at[trench.to] = later_after([]) }
   Schedule.checked(plan, [], phase_at)
 }
 
@@ -157,14 +164,14 @@ fn Schedule.checked(
   take phase_at: List<Phase>,
 ) -> Schedule {
   from plan
-  proved require gives_each_trench_a_phase(plan, phase_at, budgets.size + 1)
+  proved require gives_each_trench_a_phase(plan, phase_at, later_after(budgets))
 
   if plan.trenches.any(trench => phase_at[trench.from] > phase_at[trench.to]) {
     fail Flaw.phase_cut_off
   }
 
   if not has_no_dead_end(plan, phase_at) { fail Flaw.phase_dead_end }
-  for phase in 0..budgets.size + 1 {
+  for phase in 0..later_after(budgets) {
     if balance(plan, budgets, phase_at, phase) < 0 { fail Flaw.overspent }
   }
 

@@ -65,7 +65,7 @@ pub fn in_phase_on_surface(schedule: Schedule, phase: Phase, surface: Str) -> To
 // The cost of the `later` trenches among these, in paise.
 pub spec fn put_off(schedule: Schedule, trenches: [Trench]) -> Int {
   trenches
-    .filter(trench => phase_of(schedule.phase_at, trench.to) > schedule.budgets.size)
+    .filter(trench => phase_of(schedule.phase_at, trench.to) == schedule.later())
     .sum(trench => charge(schedule.plan.survey, trench).units)
 }
 
