@@ -1,50 +1,36 @@
 // The rules for phases, in the team's terms, proved of every Schedule. A Schedule's own claims are
 // about one trench at a time, and these say what that means when a phase ends.
 import ./budget { Budget }
-import ./plan { Plan, Trench, charge }
+import ./phase_terms {
+  budgets_up_to, cost_of_phases_up_to, cost_of_trenches_up_to, phase_of, trenches_up_to,
+}
+import ./plan { Plan, Trench }
 import ./rules { is_dug_path, path_to }
-import ./schedule { Schedule, phase_of, sanctioned_by, spent_by }
+import ./schedule { Schedule }
 import ./survey { Applicant }
-
-// The trenches that have been dug when a phase ends.
-pub spec fn dug_by(schedule: Schedule, phase: Int) -> [Trench] {
-  schedule.plan.trenches.filter(trench => phase_of(schedule.phase_at, trench.to) <= phase)
-}
-
-// What a phase's own trenches cost, in paise.
-pub spec fn cost_of(schedule: Schedule, phase: Int) -> Int {
-  schedule.plan.trenches
-    .filter(trench => phase_of(schedule.phase_at, trench.to) == phase)
-    .sum(trench => charge(schedule.plan.survey, trench).units)
-}
-
-// The costs of the phases so far.
-pub spec fn charged_by(schedule: Schedule, phase: Int) -> Int {
-  if phase <= 0 { 0 } else { charged_by(schedule, phase - 1) + cost_of(schedule, phase) }
-}
 
 pub proof fn no_phase_overspends(schedule: Schedule, phase: Size) {
   require phase <= schedule.budgets.size
-  claim charged_by(schedule, phase) <= sanctioned_by(schedule.budgets, phase)
+  claim cost_of_phases_up_to(schedule, phase) <= budgets_up_to(schedule.budgets, phase)
 
   charges_add_up(schedule, phase)
 }
 
 // The phases and `later` together cost just what the plan does.
 pub proof fn each_trench_is_charged_once(schedule: Schedule) {
-  claim charged_by(schedule, schedule.later()) == schedule.plan.cost.units
+  claim cost_of_phases_up_to(schedule, schedule.later()) == schedule.plan.cost.units
 
   charges_add_up(schedule, schedule.later())
 }
 
 // Trenches that are already dug lead from the main to the end of each one.
 pub proof fn every_dug_trench_has_gas(schedule: Schedule, phase: Size, trench: Trench) {
-  require dug_by(schedule, phase).has(trench)
+  require trenches_up_to(schedule, phase).has(trench)
 
   spec plan = schedule.plan
   claim is_dug_path(
     plan.survey,
-    dug_by(schedule, phase),
+    trenches_up_to(schedule, phase),
     path_to(plan.trenches, trench.to),
     trench.to,
   )
@@ -87,7 +73,7 @@ pub proof fn promises_are_kept(schedule: Schedule, applicant: Applicant) {
   spec plan = schedule.plan
   claim is_dug_path(
     plan.survey,
-    dug_by(schedule, 1),
+    trenches_up_to(schedule, 1),
     path_to(plan.trenches, applicant.junction),
     applicant.junction,
   )
@@ -100,7 +86,8 @@ pub proof fn promises_are_kept(schedule: Schedule, applicant: Applicant) {
 
 pub proof fn charges_add_up(schedule: Schedule, phase: Int) {
   require phase >= 0
-  claim charged_by(schedule, phase) == spent_by(schedule.plan, schedule.phase_at, phase)
+  claim cost_of_phases_up_to(schedule, phase)
+    == cost_of_trenches_up_to(schedule.plan, schedule.phase_at, phase)
 
   if phase > 0 { charges_add_up(schedule, phase - 1) }
 }

@@ -1,25 +1,28 @@
 // The tables that the report only has if there are budgets.
 import ./old_module { Rate }
-import ./phase_rules { charged_by, cost_of }
+import ./phase_rules
+import ./phase_terms {
+  budgets_up_to, cost_of_later_trenches, cost_of_phase, cost_of_phases_up_to, segments_of_phase,
+}
 import ./rules { path_to }
-import ./schedule { Phase, Schedule, names_phase, sanctioned_by }
+import ./schedule { Phase, Schedule, names_phase }
 import ./sheet { Sheet, grouped, shows }
 import ./survey { Segment }
-import ./totals { Total, centimetres, dug, dug_in, of_surface, put_off }
+import ./totals { Total, centimetres, dug, of_surface }
 
 pub fn phases(schedule: Schedule) -> Sheet {
   spec later = schedule.later()
   claim result.rows.size == later + 1
   claim every row in 0..later {
     names_phase(result.cell(row, "Phase"), schedule, row + 1)
-      and shows(result.cell(row, "Rupees"), cost_of(schedule, row + 1))
+      and shows(result.cell(row, "Rupees"), cost_of_phase(schedule, row + 1))
   }
 
   claim every row, budget in schedule.budgets {
     shows(result.cell(row, "Budget"), budget.amount.units)
       and shows(
         result.cell(row, "Left over"),
-        sanctioned_by(schedule.budgets, row + 1) - charged_by(schedule, row + 1),
+        budgets_up_to(schedule.budgets, row + 1) - cost_of_phases_up_to(schedule, row + 1),
       )
   }
 
@@ -40,7 +43,10 @@ pub fn phases(schedule: Schedule) -> Sheet {
 
 fn phase_row(schedule: Schedule, phase: Phase) -> List<Text> {
   claim if phase < schedule.later() {
-    shows(result[3].bytes, sanctioned_by(schedule.budgets, phase) - charged_by(schedule, phase))
+    shows(
+      result[3].bytes,
+      budgets_up_to(schedule.budgets, phase) - cost_of_phases_up_to(schedule, phase),
+    )
   }
 
   proof phase_rules.charges_add_up(schedule, phase)
@@ -69,7 +75,7 @@ pub fn metres_by_phase(schedule: Schedule, rates: [Rate]) -> Sheet {
   claim every at, rate in rates { result.header[at + 1] == rate.surface }
   claim every row in 0..later {
     names_phase(result.cell(row, "Phase"), schedule, row + 1)
-      and shows_metres(result.rows[row], rates, dug_in(schedule, row + 1))
+      and shows_metres(result.rows[row], rates, segments_of_phase(schedule, row + 1))
   }
 
   claim result.cell(later, "Phase") == "Total".bytes
@@ -122,7 +128,7 @@ pub fn waiting(schedule: Schedule) -> Sheet {
       and result.cell(row, "Junction") == plan.survey.junctions[applicant.junction].bytes
       and shows(
         result.cell(row, "Rupees still to dig"),
-        put_off(schedule, path_to(plan.trenches, applicant.junction)),
+        cost_of_later_trenches(schedule, path_to(plan.trenches, applicant.junction)),
       )
   }
 

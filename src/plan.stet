@@ -1,7 +1,7 @@
 // A trench plan that keeps the rules. Whoever proposes the segments to dig, whether the old module
 // or the rerouting, they only become a Plan by passing the checks here.
 import ./old_module { Rupees }
-import ./survey { Applicant, Junction, SegmentId, Survey }
+import ./survey { Applicant, Junction, Segment, SegmentId, Survey }
 
 // A segment that's dug, with the direction in which the gas flows.
 pub data Trench { segment: SegmentId, from: Junction, to: Junction }
@@ -30,6 +30,12 @@ pub spec fn follows_open_street(survey: Survey, trench: Trench) -> Bool {
 pub spec fn charge(survey: Survey, trench: Trench) -> Rupees {
   segment = survey.segments.get(trench.segment) else return 0
   segment.price
+}
+
+pub spec fn segments_of(survey: Survey, trenches: [Trench]) -> [Segment] {
+  require every trench in trenches { trench.segment < survey.segments.size }
+
+  trenches.map(trench => survey.segments[trench.segment])
 }
 
 pub spec fn is_on_main(survey: Survey, junction: Int) -> Bool {

@@ -3,6 +3,7 @@
 import ./budget { Budget }
 import ./choose
 import ./old_module { Rupees }
+import ./phase_terms { budgets_up_to, cost_of_trenches_up_to, phase_of }
 import ./plan { Flaw, Plan, Trench, charge }
 import ./promises
 import ./survey { Applicant, Junction }
@@ -29,7 +30,7 @@ pub type Schedule {
     is_needed_in_phase(@plan, @phase_at, at + 1, trench.to)
   }
   claim every phase in 0..=@budgets.size {
-    spent_by(@plan, @phase_at, phase) <= sanctioned_by(@budgets, phase)
+    cost_of_trenches_up_to(@plan, @phase_at, phase) <= budgets_up_to(@budgets, phase)
   }
   claim every applicant in @plan.survey.applicants {
     if applicant.is_promised { @phase_at[applicant.junction] <= 1 }
@@ -44,8 +45,6 @@ spec fn gives_each_trench_a_phase(plan: Plan, phase_at: [Phase], later: Int) -> 
   }
 }
 
-pub spec fn phase_of(phase_at: [Phase], junction: Int) -> Int { phase_at.get(junction) else 0 }
-
 // The junction has an applicant, or feeds a trench of its own phase among those from `first` on.
 pub spec fn is_needed_in_phase(plan: Plan, phase_at: [Phase], first: Size, junction: Int) -> Bool {
   (any applicant in plan.survey.applicants { applicant.junction == junction })
@@ -53,19 +52,6 @@ pub spec fn is_needed_in_phase(plan: Plan, phase_at: [Phase], first: Size, junct
       plan.trenches[at].from == junction
         and phase_of(phase_at, plan.trenches[at].to) == phase_of(phase_at, junction)
     }
-}
-
-// These two are in paise, and count a phase and all those before it.
-pub spec fn spent_by(plan: Plan, phase_at: [Phase], phase: Int) -> Int {
-  plan.trenches
-    .filter(trench => phase_of(phase_at, trench.to) <= phase)
-    .sum(trench => charge(plan.survey, trench).units)
-}
-
-pub spec fn sanctioned_by(budgets: [Budget], phase: Int) -> Int {
-  require 0 <= phase <= budgets.size
-
-  budgets[..phase].sum(budget => budget.amount.units)
 }
 
 pub fn Schedule.of(plan: Plan, budgets: [Budget]) -> Schedule {
@@ -110,7 +96,8 @@ pub fn Schedule.has_gas(self, junction: Junction) -> Bool {
 // What remains, at the end of a phase, of its budget and the earlier ones.
 pub fn Schedule.left_over(self, phase: Phase) -> Rupees {
   require phase <= @budgets.size
-  claim result.units == sanctioned_by(@budgets, phase) - spent_by(@plan, @phase_at, phase)
+  claim result.units
+    == budgets_up_to(@budgets, phase) - cost_of_trenches_up_to(@plan, @phase_at, phase)
   claim result >= 0
 
   balance(@plan, @budgets, @phase_at, phase)
@@ -118,7 +105,8 @@ pub fn Schedule.left_over(self, phase: Phase) -> Rupees {
 
 fn balance(plan: Plan, budgets: [Budget], phase_at: [Phase], phase: Phase) -> Rupees {
   require phase <= budgets.size
-  claim result.units == sanctioned_by(budgets, phase) - spent_by(plan, phase_at, phase)
+  claim result.units
+    == budgets_up_to(budgets, phase) - cost_of_trenches_up_to(plan, phase_at, phase)
 
   dug = plan.trenches.filter(trench => phase_at[trench.to] <= phase)
   spent: Rupees = dug.sum(trench => plan.survey.segments[trench.segment].price)

@@ -1,29 +1,16 @@
 // Adds up a plan's metres and rupees, by surface, by phase and in all.
 import ./design { Design, is_priced_by }
 import ./old_module { Metres, Rate, Rupees }
-import ./phase_rules { cost_of }
-import ./plan { Plan, Trench, charge }
+import ./phase_terms { cost_of_later_trenches, cost_of_phase, segments_of_phase }
+import ./plan { Plan, Trench, segments_of }
 import ./rules { path_to }
-import ./schedule { Phase, Schedule, phase_of }
+import ./schedule { Phase, Schedule }
 import ./survey { Segment, Survey }
 
 pub data Total { length: Metres = 0, cost: Rupees = 0 }
 
 // The segments that a plan digs.
 pub spec fn dug(plan: Plan) -> [Segment] { segments_of(plan.survey, plan.trenches) }
-
-pub spec fn dug_in(schedule: Schedule, phase: Int) -> [Segment] {
-  segments_of(
-    schedule.plan.survey,
-    schedule.plan.trenches.filter(trench => phase_of(schedule.phase_at, trench.to) == phase),
-  )
-}
-
-spec fn segments_of(survey: Survey, trenches: [Trench]) -> [Segment] {
-  require every trench in trenches { trench.segment < survey.segments.size }
-
-  trenches.map(trench => survey.segments[trench.segment])
-}
 
 pub spec fn centimetres(segments: [Segment]) -> Int {
   segments.sum(segment => segment.length.units)
@@ -50,23 +37,16 @@ pub fn on_surface(plan: Plan, surface: Str) -> Total {
 }
 
 pub fn in_phase(schedule: Schedule, phase: Phase) -> Total {
-  claim result.length.units == centimetres(dug_in(schedule, phase))
-  claim result.cost.units == cost_of(schedule, phase)
+  claim result.length.units == centimetres(segments_of_phase(schedule, phase))
+  claim result.cost.units == cost_of_phase(schedule, phase)
 
   add_up(schedule.plan.survey, schedule.trenches_in(phase), _ => true)
 }
 
 pub fn in_phase_on_surface(schedule: Schedule, phase: Phase, surface: Str) -> Total {
-  claim result.length.units == centimetres(of_surface(dug_in(schedule, phase), surface))
+  claim result.length.units == centimetres(of_surface(segments_of_phase(schedule, phase), surface))
 
   add_up(schedule.plan.survey, schedule.trenches_in(phase), segment => segment.surface == surface)
-}
-
-// The cost of the `later` trenches among these, in paise.
-pub spec fn put_off(schedule: Schedule, trenches: [Trench]) -> Int {
-  trenches
-    .filter(trench => phase_of(schedule.phase_at, trench.to) == schedule.later())
-    .sum(trench => charge(schedule.plan.survey, trench).units)
 }
 
 // For each junction, the cost of the `later` trenches on its path to the main.
@@ -74,14 +54,14 @@ pub fn still_to_dig(schedule: Schedule) -> List<Rupees> {
   spec trenches = schedule.plan.trenches
   claim result.size == schedule.plan.survey.junctions.size
   claim every junction, cost in result {
-    cost.units == put_off(schedule, path_to(trenches, junction))
+    cost.units == cost_of_later_trenches(schedule, path_to(trenches, junction))
   }
 
   survey = schedule.plan.survey
   var to_dig = List<Rupees>.filled(survey.junctions.size, 0)
   for at, trench in schedule.plan.trenches {
     invariant every junction, cost in to_dig {
-      cost.units == put_off(schedule, path_to(trenches[..at], junction))
+      cost.units == cost_of_later_trenches(schedule, path_to(trenches[..at], junction))
     }
 
     is_later = schedule.phase_at[trench.to] == schedule.later()
