@@ -63,8 +63,11 @@ pub fn Schedule.of(plan: Plan, budgets: [Budget]) -> Schedule {
       and shortfall.needed.units == promises.cost(plan)
   }
 
-  last = budgets.last() else return Schedule.all_later(plan)
-  Schedule.of(plan, budgets[..budgets.size - 1]).with_budget(last)
+  match budgets {
+    [] => Schedule.all_later(plan)
+    [first] => Schedule.of(plan, []).with_first_budget(first)
+    [.., last] => Schedule.of(plan, budgets[..budgets.size - 1]).with_budget(last)
+  }
 }
 
 pub fn Schedule.later(self) -> Phase { later_after(@budgets) }
@@ -108,10 +111,13 @@ fn balance(plan: Plan, budgets: [Budget], phase_at: [Phase], phase: Phase) -> Ru
   claim result.units
     == budgets_up_to(budgets, phase) - cost_of_trenches_up_to(plan, phase_at, phase)
 
-  dug = plan.trenches.filter(trench => phase_at[trench.to] <= phase)
-  spent: Rupees = dug.sum(trench => plan.survey.segments[trench.segment].price)
+  spent = price_of(plan, plan.trenches.filter(trench => phase_at[trench.to] <= phase))
   sanctioned: Rupees = budgets[..phase].sum(budget => budget.amount)
   sanctioned - spent
+}
+
+fn price_of(plan: Plan, trenches: [Trench]) -> Rupees {
+  trenches.sum(trench => plan.survey.segments[trench.segment].price)
 }
 
 fn Schedule.all_later(plan: Plan) -> Schedule {
@@ -122,14 +128,32 @@ fn Schedule.all_later(plan: Plan) -> Schedule {
   Schedule.checked(plan, [], phase_at)
 }
 
-fn Schedule.with_budget(take self, budget: Budget) -> Schedule {
-  promised: List<Trench> = if @budgets.is_empty() { promises.trenches(@plan) } else { [] }
-  needed: Rupees = promised.sum(trench => @plan.survey.segments[trench.segment].price)
-  if needed > budget.amount { fail Shortfall { budget, needed } }
+// `after` has one more budget than `before`, and differs only in what was `later`.
+spec fn adds_a_phase(before: Schedule, budget: Budget, after: Schedule) -> Bool {
+  identical(after.plan, before.plan)
+    and after.budgets == before.budgets + [budget]
+    and every junction, phase in before.phase_at {
+      phase == min(phase_of(after.phase_at, junction), before.later())
+    }
+}
 
-  var fed = Set.of(promised.map(trench => trench.to))
+// The first phase pays for the promised applicants' trenches before any others.
+fn Schedule.with_first_budget(take self, budget: Budget) -> Schedule {
+  claim if succeeds { adds_a_phase(self, budget, result) }
+
+  promised = promises.trenches(@plan)
+  needed = price_of(@plan, promised)
+  if needed > budget.amount { fail Shortfall { budget, needed } }
+  @with_budget(budget, dug_first: promised)
+}
+
+// Adds a phase that digs these trenches, and connects as many as it can with the rest of its money.
+fn Schedule.with_budget(take self, budget: Budget, dug_first: [Trench] = []) -> Schedule {
+  claim if succeeds { adds_a_phase(self, budget, result) }
+
+  var fed = Set.of(dug_first.map(trench => trench.to))
   has_gas = List.filled_by(@phase_at.size, junction => @has_gas(junction) or fed.has(junction))
-  money = @left_over(@budgets.size) + budget.amount - needed
+  money = @left_over(@budgets.size) + budget.amount - price_of(@plan, dug_first)
   fed.add_all(choose.junctions_to_feed(@plan, has_gas, money))
   @with_phase(budget, fed)
 }
@@ -137,6 +161,7 @@ fn Schedule.with_budget(take self, budget: Budget) -> Schedule {
 // What was `later` becomes the new phase, and the junctions that it doesn't feed are put off again.
 fn Schedule.with_phase(take self, budget: Budget, fed: Set<Junction>) -> Schedule {
   from self
+  claim if succeeds { adds_a_phase(self, budget, result) }
 
   phase_at: List<Phase> = List.filled_by(@phase_at.size, junction => {
     phase = @phase_at[junction]
