@@ -4,7 +4,7 @@ import ./budget { Budget }
 import ./choose
 import ./old_module { Rupees }
 import ./phase_terms { budgets_up_to, cost_of_trenches_up_to, phase_of }
-import ./plan { Flaw, Plan, Trench, charge }
+import ./plan { Flaw, Plan, Trench }
 import ./promises
 import ./survey { Applicant, Junction }
 
