@@ -38,6 +38,12 @@ test "the example's plan is printed" {
   expect run_on(streets, applicants) == printed(expected_plan)
 }
 
+const readme: Str = embed "../README.md"
+
+test "README.md shows the example's files and its plan as they are" {
+  expect readme.contains("```\n{each(streets, applicants, expected_plan)}```")
+}
+
 test "the example is split into two phases" {
   expect run_on(streets, applicants, "{files} --budget 1,00,000 --budget 2,05,000")
     == printed(expected_phases)
